@@ -1,0 +1,42 @@
+// What the tests of several modules share.
+import big { Integer }
+import ./generator { Generator }
+import ./numbers
+import ./whole
+
+pub fn number(text: Str) -> Integer { numbers.parse(text) else panic("a test's number is valid") }
+
+pub fn written(multiplier: Str, increment: Str, modulus: Str) -> Generator {
+  Generator.new(number(multiplier), number(increment), number(modulus))
+}
+
+// A generator that's small enough to run through. Its methods use none of the audit's code.
+pub data Toy { multiplier: Int, increment: Int, modulus: Int, seed: Int }
+
+pub fn Toy.real(self) -> Generator {
+  Generator.new(whole.of(@multiplier), whole.of(@increment), whole.of(@modulus))
+}
+
+// The seed, and the values that follow it.
+pub fn Toy.run(self, count: Int) -> List<Int> {
+  var values = List<Int>(), value = @seed
+  for _ in 0..count {
+    values.push(value)
+    value = (@multiplier * value + @increment) % @modulus
+  }
+
+  values
+}
+
+// Generated numbers that choose a Toy.
+pub data Dice { multiplier: u16, increment: u16, modulus: Int, seed: u16 }
+  where 2 <= modulus <= 2000
+
+pub fn Dice.toy(self) -> Toy {
+  Toy {
+    multiplier: Int(@multiplier) % @modulus,
+    increment: Int(@increment) % @modulus,
+    modulus: @modulus,
+    seed: Int(@seed) % @modulus,
+  }
+}

@@ -1,0 +1,47 @@
+// Short names for the big number arithmetic that the audit uses, each with its exact meaning.
+part proofs/whole
+
+import big { Integer }
+
+pub fn of(number: Int) -> Integer {
+  claim result.value() == number
+
+  Integer.from_int(number)
+}
+
+pub fn is_less(left: Integer, right: Integer) -> Bool {
+  claim result == (left.value() < right.value())
+
+  left.compare(right) < 0
+}
+
+pub fn is_same(left: Integer, right: Integer) -> Bool {
+  claim result == (left.value() == right.value())
+
+  left.compare(right) == 0
+}
+
+// Rounds down. The divisor has to be positive.
+pub fn quotient(number: Integer, divisor: Integer) -> Integer {
+  claim divisor.value() > 0
+  claim result.value() == number.value().floor_div(divisor.value())
+
+  divide(number, divisor).quotient
+}
+
+// Is never negative. The divisor has to be positive.
+pub fn remainder(number: Integer, divisor: Integer) -> Integer {
+  claim divisor.value() > 0
+  claim result.value() == number.value().floor_mod(divisor.value())
+
+  divide(number, divisor).remainder
+}
+
+fn divide(number: Integer, divisor: Integer) -> big.Division {
+  claim divisor.value() > 0
+  claim result.quotient.value() == number.value().floor_div(divisor.value())
+  claim result.remainder.value() == number.value().floor_mod(divisor.value())
+
+  if not is_less(of(0), divisor) { panic("a divisor is positive") }
+  number.div_rem_floor(divisor) else panic("a divisor isn't 0")
+}
