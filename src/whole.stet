@@ -45,3 +45,31 @@ fn divide(number: Integer, divisor: Integer) -> big.Division {
   if not is_less(of(0), divisor) { panic("a divisor is positive") }
   number.div_rem_floor(divisor) else panic("a divisor isn't 0")
 }
+
+pub spec fn is_prime(number: Int) -> Bool {
+  number >= 2 and every divisor in 2..number { number.floor_mod(divisor) != 0 }
+}
+
+pub spec fn are_prime(numbers: [Integer]) -> Bool {
+  every number in numbers { is_prime(number.value()) }
+}
+
+pub spec fn product_of(numbers: [Integer]) -> Int {
+  claim if are_prime(numbers) { result >= 1 }
+
+  last = numbers.last() else return 1
+  product_of(numbers[..numbers.size - 1]) * last.value()
+}
+
+pub fn product(numbers: [Integer]) -> Integer {
+  claim result.value() == product_of(numbers)
+
+  var total = of(1)
+  for done, number in numbers {
+    invariant total.value() == product_of(numbers[..done])
+
+    total = total.mul(number)
+  }
+
+  total
+}

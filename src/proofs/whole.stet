@@ -29,3 +29,36 @@ pub proof fn reduce_factor(scale: Int, factor: Int, added: Int, modulus: Int) {
     modulus,
   )
 }
+
+// Euclid's lemma, by descent: `prime mod left` is a smaller number with the same property.
+proof fn prime_divides_other(prime: Int, left: Int, right: Int, times: Int) {
+  require is_prime(prime), 0 < left < prime, left * right == times * prime
+  decreases left
+  claim right.floor_mod(prime) == 0
+
+  if left == 1 {
+    division_is_unique(right, prime, times, 0)
+  } else {
+    (fits, rest) = (prime.floor_div(left), prime.floor_mod(left))
+    prove rest * right == (right - fits * times) * prime
+    prime_divides_other(prime, rest, right, right - fits * times)
+  }
+}
+
+// Any divisor above 1 of a product of primes is a multiple of one of them.
+pub proof fn some_prime_divides(primes: [Integer], divisor: Int, other: Int) {
+  require are_prime(primes), divisor > 1, divisor * other == product_of(primes)
+  decreases primes.size
+  claim any prime in primes { divisor.floor_mod(prime.value()) == 0 }
+
+  if primes.last() is some(last) {
+    (prime, earlier) = (last.value(), primes[..primes.size - 1])
+    if divisor.floor_mod(prime) != 0 {
+      times = product_of(earlier) - divisor.floor_div(prime) * other
+      prove divisor.floor_mod(prime) * other == times * prime
+      prime_divides_other(prime, divisor.floor_mod(prime), other, times)
+      prove divisor * other.floor_div(prime) * prime == product_of(earlier) * prime
+      some_prime_divides(earlier, divisor, other.floor_div(prime))
+    }
+  }
+}
