@@ -81,7 +81,7 @@ pub fn Generator.leap(self, steps: Integer) -> Generator {
     invariant done + stride * left.value() == steps.value()
     invariant @is_leap(leap, done) and @is_leap(doubled, stride)
 
-    if not whole.remainder(left, two).is_zero() {
+    if not whole.divides(two, left) {
       longer = leap.then(doubled)
       proof leaps_add(self, leap, done, doubled, stride, longer)
       leap = longer

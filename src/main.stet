@@ -5,6 +5,7 @@ import io
 import system
 import ./generator { Generator }
 import ./numbers
+import ./report
 
 // Audits the random number generator x -> (A x + C) mod M.
 // A number may be written as 65539, 0x5DEECE66D or 2^31-1.
@@ -50,7 +51,7 @@ fn print(text: Str) {
 fn run(options: Options) {
   audited = read_generator(options)
   match options.command {
-    :report => print("Generator: {audited.formula()}\n")
+    :report => print(report.text(audited))
   }
 }
 

@@ -7,10 +7,10 @@ fn bad_input(message: Str) -> CommandResult {
   CommandResult { exit_code: 2, stderr: "lcg-audit: {message}\n" }
 }
 
-test "the report names the generator" with scenarios {
+test "the report names the generator and factors its modulus" with scenarios {
   with_tool(() => {
     expect run_command("report -a 0x5DEECE66D -c 11 -m 2^48").stdout
-      .starts_with("Generator: x -> (25214903917 x + 11) mod 281474976710656\n")
+      .starts_with("Generator: x -> (25214903917 x + 11) mod 281474976710656\nModulus: 2^48\n")
   })
 }
 

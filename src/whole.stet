@@ -73,3 +73,14 @@ pub fn product(numbers: [Integer]) -> Integer {
 
   total
 }
+
+pub fn divides(divisor: Integer, number: Integer) -> Bool {
+  claim divisor.value() > 0
+  claim result == (number.value().floor_mod(divisor.value()) == 0)
+
+  remainder(number, divisor).is_zero()
+}
+
+pub fn gcd(left: Integer, right: Integer) -> Integer {
+  left.magnitude.gcd(right.magnitude).to_integer()
+}
