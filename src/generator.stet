@@ -71,8 +71,8 @@ pub fn Generator.leap(self, steps: Integer) -> Generator {
   proved require steps.value() >= 0
   claim @is_leap(result, steps.value())
 
-  var leap = Generator { multiplier: whole.of(1), increment: whole.of(0), modulus: @modulus }
-  var doubled = self, left = steps
+  var leap = Generator { multiplier: whole.of(1), increment: whole.of(0), modulus: copy @modulus }
+  var doubled = copy self, left = steps
   spec var done = 0
   spec var stride = 1
   two = whole.of(2)

@@ -40,3 +40,24 @@ pub fn Dice.toy(self) -> Toy {
     seed: Int(@seed) % @modulus,
   }
 }
+
+// Runs until a value repeats, and returns the lead-in and the period.
+pub fn Toy.walk(self) -> (Int, Int) {
+  var seen = Map<Int, Int>()
+  for position, value in @run(@modulus + 1) {
+    if seen.get(value) is some(first) { return (first, position - first) }
+    seen[value] = position
+  }
+
+  panic("some value repeats")
+}
+
+// Every generator with this modulus, from seed 0.
+pub fn all_toys(modulus: Int) -> List<Toy> {
+  var toys = List<Toy>()
+  for multiplier in 0..modulus {
+    for increment in 0..modulus { toys.push(Toy { multiplier, increment, modulus, seed: 0 }) }
+  }
+
+  toys
+}

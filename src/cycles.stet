@@ -1,0 +1,112 @@
+// Finds the lead-in and the period of a seed, from the primes that a period can be made of.
+part proofs/cycles
+
+import big { Integer }
+import ./generator { Generator }
+import ./periods
+import ./primes
+import ./whole
+
+// The whole course of one seed's sequence.
+pub type Cycle {
+  pub readonly generator: Generator,
+  pub readonly seed: Integer,
+  pub readonly lead_in: Size,
+  pub readonly period: Integer,
+  pub readonly period_primes: List<Integer>,
+}
+  // The period is the smallest true one, and the lead-in is counted separately.
+  claim periods.is_exact(@generator, @seed.value(), @lead_in, @period.value())
+  claim @generator.holds(@seed.value()), whole.are_prime(@period_primes)
+
+// A generator with its factoring done, which is the slow part and is the same for every seed.
+pub type Factored {
+  pub readonly generator: Generator,
+  pub readonly modulus_primes: List<Integer>,
+  period_primes: List<Integer>,  // Every seed's period divides their product.
+}
+  // The modulus's factors are primes, and multiply to it.
+  claim whole.are_prime(@modulus_primes)
+  claim whole.product_of(@modulus_primes) == @generator.modulus.value()
+  claim whole.are_prime(@period_primes)
+
+// Modulo a prime power p^e, every period divides p^e (p - 1).
+pub fn Factored.new(generator: Generator) -> Factored {
+  claim result.generator == generator
+
+  modulus_primes = primes.factor(generator.modulus)
+  var period_primes = modulus_primes
+  for prime in without_repeats(modulus_primes) {
+    period_primes.append(primes.factor(prime.sub_int(1)))
+  }
+
+  Factored { generator, modulus_primes, period_primes }
+}
+
+pub fn Factored.cycle(self, seed: Integer) -> Cycle {
+  proved require @generator.holds(seed.value())
+  claim result.generator == @generator and result.seed == seed
+
+  find(@generator, seed, @period_primes)
+}
+
+// The seed's period has to divide the product of `candidates`.
+pub fn find(generator: Generator, seed: Integer, candidates: [Integer]) -> Cycle {
+  proved require generator.holds(seed.value()), whole.are_prime(candidates)
+  claim result.generator == generator and result.seed == seed
+
+  // A lead-in is no longer than the highest exponent among the modulus's prime powers.
+  on_cycle = generator.jump(seed, whole.of(generator.modulus.magnitude.bit_length()))
+  period_primes = needed_primes(generator, on_cycle, candidates)
+  if not periods.is_period(generator, on_cycle, period_primes) {
+    panic("the period divides the product of the candidates")
+  }
+
+  period = whole.product(period_primes)
+  lap = generator.leap(period)
+  var entry = seed, lead_in: Size = 0
+  while not whole.is_same(lap.next(entry), entry) {
+    invariant entry.value() == generator.after(seed.value(), lead_in)
+    invariant is_before_cycle(generator, seed.value(), lead_in, period.value())
+
+    entry = generator.next(entry)
+    lead_in += 1
+  }
+
+  proof cycle_is_exact(
+    generator,
+    seed.value(),
+    lead_in,
+    period.value(),
+    generator.modulus.magnitude.bit_length(),
+  )
+
+  Cycle { generator, seed, lead_in, period, period_primes }
+}
+
+// For each prime, leaps by all of the other candidates, and then counts how many times that leap
+// has to be multiplied by the prime to bring the start back.
+fn needed_primes(generator: Generator, start: Integer, candidates: [Integer]) -> List<Integer> {
+  proved require whole.are_prime(candidates)
+  claim whole.are_prime(result)
+
+  var needed = List<Integer>()
+  for prime in without_repeats(candidates) {
+    var leap = generator.leap(whole.product(candidates.filter(other => other != prime)))
+    for _ in 0..candidates.count(other => other == prime) {
+      if leap.next(start) == start { break }
+      leap = leap.leap(prime)
+      needed.push(prime)
+    }
+  }
+
+  needed
+}
+
+fn without_repeats(numbers: [Integer]) -> List<Integer> {
+  claim every number in result { numbers.has(number) }
+
+  var kept = List<Integer>()
+  for number in numbers { kept.push_unique(number) }
+  kept
+}
