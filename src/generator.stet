@@ -65,6 +65,12 @@ pub fn Generator.next(self, value: Integer) -> Integer {
   whole.remainder(@multiplier.mul(value).add(@increment), @modulus)
 }
 
+// The greatest divisor of the modulus that divides every step of this seed's sequence. Each step is
+// the multiplier times the one before, so the first decides.
+pub fn Generator.shared_by_steps(self, seed: Integer) -> Integer {
+  whole.gcd(@next(seed).sub(seed), @modulus)
+}
+
 // Returns a generator that takes this many steps at once. The work grows with the number of digits
 // in `steps`.
 pub fn Generator.leap(self, steps: Integer) -> Generator {
