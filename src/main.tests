@@ -27,6 +27,44 @@ test "constants are checked" with scenarios {
   })
 }
 
+test "seeds and counts are checked" with scenarios {
+  with_tool(() => {
+    expect run_command("report -a 5 -m 8 1 8")
+      == bad_input("the seed of job 2 has to be at least 0 and below the modulus")
+    expect run_command("report -a 5 -m 8 payroll=1-2")
+      == bad_input("the seed of payroll has to be at least 0 and below the modulus")
+    expect run_command("report -a 5 -m 8 --draws 0") == bad_input("--draws has to be at least 1")
+  })
+}
+
+// The part of a report that starts with this heading.
+fn section(heading: Str, arguments: Str) -> Text {
+  output = run_command("report {arguments}").stdout
+  found = output.split_text("\n\n").first_where(part => part.starts_with(heading))
+  (found else panic("the report has that section")).trim_end()
+}
+
+test "short cycles are flagged" with scenarios {
+  with_tool(() => {
+    expect section("CYCLES", "-a 65539 -m 2^31 payroll=1 billing=1024 0 --draws 10^6") == """
+      CYCLES
+      job      seed  lead-in       period
+      payroll     1        0  536,870,912
+      billing  1024        0      524,288  SHORT: 1/1,024 of the longest cycle; REPEATS after draw 524,288
+      job 3       0        0            1  SHORT: 1/536,870,912 of the longest cycle; REPEATS after draw 1
+      """
+    expect section("CYCLES", "-a 2 -m 2^31-1").ends_with("31  SHORT: under 1% of the modulus")
+  })
+}
+
+// From 1 it draws 2, 4, 8, 16, 12 and then 4 again.
+test "a job repeats only once it has drawn its lead-in and its cycle" with scenarios {
+  with_tool(() => {
+    expect section("CYCLES", "-a 2 -m 20 1 --draws 5").ends_with("job 1     1        2       4")
+    expect section("CYCLES", "-a 2 -m 20 1 --draws 6").ends_with("4  REPEATS after draw 5")
+  })
+}
+
 test "a reader that goes away ends the tool with 141" with scenarios {
   with_tool(() => {
     process = start_command("report -a 5 -m 8")

@@ -1,13 +1,32 @@
 // Puts the audit's findings into words.
+import big { Integer }
+import unicode
 import ./cycles { Cycle, Factored }
 import ./extremes
 import ./generator { Generator }
 import ./numbers { with_commas }
 import ./primes
+import ./whole
 
-pub fn text(generator: Generator) -> Text {
+pub data Job { name: Text, seed: Integer }
+
+data TracedJob { name: Text, cycle: Cycle }
+
+// With no jobs, it audits a seed that has the longest cycle.
+pub fn text(generator: Generator, jobs: [Job], draws: Integer?) -> Text {
+  proved require every job in jobs { generator.holds(job.seed.value()) }
+
   factored = Factored.new(generator)
-  overview(factored, extremes.longest(factored))
+  longest = extremes.longest(factored)
+  var traced = List<TracedJob>()
+  for job in jobs {
+    traced.push(TracedJob { name: job.name, cycle: factored.cycle(job.seed) })
+  }
+
+  if jobs.is_empty() { traced.push(TracedJob { name: "best seed", cycle: longest }) }
+
+  sections = [overview(factored, longest), cycles_section(traced, longest, draws)]
+  sections.join("\n")
 }
 
 fn overview(factored: Factored, longest: Cycle) -> Text {
@@ -22,3 +41,42 @@ fn overview(factored: Factored, longest: Cycle) -> Text {
 
   lines.join("\n") + "\n"
 }
+
+fn cycles_section(jobs: [TracedJob], longest: Cycle, draws: Integer?) -> Text {
+  var rows: List<List<Text>> = [["job", "seed", "lead-in", "period"]]
+  for job in jobs {
+    cycle = job.cycle
+    var warnings = List<Text>()
+    if shortness(cycle, longest) is some(reason) { warnings.push("SHORT: {reason}") }
+    if draws is some(count) and whole.is_less(fresh_draws(cycle), count) {
+      warnings.push("REPEATS after draw {with_commas(fresh_draws(cycle))}")
+    }
+
+    rows.push([
+      job.name,
+      "{cycle.seed}",
+      "{cycle.lead_in}",
+      with_commas(cycle.period),
+      warnings.join("; "),
+    ])
+  }
+
+  "CYCLES\n" + unicode.format_table(rows, [:left, :right, :right, :right])
+}
+
+// Says why a cycle counts as short, if it does.
+fn shortness(cycle: Cycle, longest: Cycle) -> Text? {
+  if cycle.period != longest.period {
+    return "1/{with_commas(whole.quotient(longest.period, cycle.period))} of the longest cycle"
+  }
+
+  if whole.is_less(cycle.period.mul_int(100), cycle.generator.modulus) {
+    return "under 1% of the modulus"
+  }
+
+  none
+}
+
+// How many draws are all different. The first draw is the value after the seed, so a seed in the
+// lead-in is never drawn.
+fn fresh_draws(cycle: Cycle) -> Integer { cycle.period.add_int(max(cycle.lead_in - 1, 0)) }
