@@ -18,6 +18,9 @@ pub table BadConstant | message: Str {
   increment           | "the increment has to be at least 0 and below the modulus"
 }
 
+// A place in a sequence. A claim about every Int would stop at 2^63, but this has no limit.
+pub spec data Position { steps: Int }
+
 pub spec fn Generator.holds(self, value: Int) -> Bool { 0 <= value < @modulus.value() }
 
 // This and `after` define the sequence that all of the audit's claims are about.

@@ -65,6 +65,24 @@ test "a job repeats only once it has drawn its lead-in and its cycle" with scena
   })
 }
 
+test "weak low digits are listed once for the jobs that share them" with scenarios {
+  with_tool(() => {
+    expect section("WEAK", "-a 21 -m 10^3 one=1 three=3 zero=0") == """
+      WEAK LOW DIGITS
+      For one, three:
+        last              lead-in  period
+        1 bit                   0       1  STUCK
+        2 bits                  0       1  STUCK
+        3 bits                  0       2
+        1 decimal digit         0       1  STUCK
+        2 decimal digits        0       5
+      For zero:
+        none, in the bases that divide the modulus
+      """
+    expect section("WEAK", "-a 23 -m 10^8+1").ends_with("1 digit in base 17        0      16")
+  })
+}
+
 test "a reader that goes away ends the tool with 141" with scenarios {
   with_tool(() => {
     process = start_command("report -a 5 -m 8")

@@ -2,6 +2,7 @@
 import big { Integer }
 import unicode
 import ./cycles { Cycle, Factored }
+import ./digits
 import ./extremes
 import ./generator { Generator }
 import ./numbers { with_commas }
@@ -25,7 +26,11 @@ pub fn text(generator: Generator, jobs: [Job], draws: Integer?) -> Text {
 
   if jobs.is_empty() { traced.push(TracedJob { name: "best seed", cycle: longest }) }
 
-  sections = [overview(factored, longest), cycles_section(traced, longest, draws)]
+  sections = [
+    overview(factored, longest),
+    cycles_section(traced, longest, draws),
+    digits_section(traced, factored),
+  ]
   sections.join("\n")
 }
 
@@ -80,3 +85,41 @@ fn shortness(cycle: Cycle, longest: Cycle) -> Text? {
 // How many draws are all different. The first draw is the value after the seed, so a seed in the
 // lead-in is never drawn.
 fn fresh_draws(cycle: Cycle) -> Integer { cycle.period.add_int(max(cycle.lead_in - 1, 0)) }
+
+fn digits_section(jobs: [TracedJob], factored: Factored) -> Text {
+  findings = jobs.map(job => digits_table(digits.weaknesses(job.cycle, factored.modulus_primes)))
+  "WEAK LOW DIGITS\n" + by_finding(jobs, findings)
+}
+
+fn digits_table(weaknesses: [digits.Weakness]) -> Text {
+  if weaknesses.is_empty() { return "none, in the bases that divide the modulus\n" }
+  var rows: List<List<Text>> = [["last", "lead-in", "period"]]
+  for weak in weaknesses {
+    note = if weak.cycle.period == whole.of(1) { "STUCK" } else { "" }
+    rows.push([digits_name(weak), "{weak.cycle.lead_in}", with_commas(weak.cycle.period), note])
+  }
+
+  unicode.format_table(rows, [:left, :right, :right])
+}
+
+fn digits_name(weak: digits.Weakness) -> Text {
+  if weak.base == whole.of(2) { return weak.count.with_noun("bit", "bits") }
+  if weak.base == whole.of(10) {
+    return weak.count.with_noun("decimal digit", "decimal digits")
+  }
+
+  "{weak.count.with_noun("digit", "digits")} in base {weak.base}"
+}
+
+// Writes each finding once, below the names of the jobs that share it.
+fn by_finding(jobs: [TracedJob], findings: [Text]) -> Text {
+  var names = Map<Text, List<Text>>()
+  for index, finding in findings { names.get_or_insert(finding, []).push(jobs[index].name) }
+  var text = ""
+  for finding, sharing in names {
+    text.add("For {sharing.join(", ")}:\n")
+    for line in finding.lines() { text.add("  {line}\n") }
+  }
+
+  text
+}
