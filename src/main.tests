@@ -83,6 +83,23 @@ test "weak low digits are listed once for the jobs that share them" with scenari
   })
 }
 
+test "RANDU's planes are flagged" with scenarios {
+  with_tool(() => {
+    expect section("PLANES", "-a 65539 -m 2^31 1") == """
+      PLANES (each relation holds mod 2147483648 for every n, where x[0] is the seed)
+      For job 1:
+        outputs  max planes         gap  merit        relation
+              2      32,770  1/23,171.8  0.785        16387 x[n] + 16383 x[n+1] = 1073741824
+              3          15      1/10.8  0.000  POOR  9 x[n] - 6 x[n+1] + x[n+2] = 0
+              4          17      1/10.7  0.000  POOR  9 x[n] + 3 x[n+1] - 5 x[n+2] + x[n+3] = 0
+              5          17      1/10.7  0.000  POOR  9 x[n] + 3 x[n+1] - 5 x[n+2] + x[n+3] = 0
+              6          17      1/10.7  0.003  POOR  9 x[n] + 3 x[n+1] - 5 x[n+2] + x[n+3] = 0
+              7          17      1/10.7  0.036  POOR  9 x[n] + 3 x[n+1] - 5 x[n+2] + x[n+3] = 0
+              8          17      1/10.7  0.342        9 x[n] + 3 x[n+1] - 5 x[n+2] + x[n+3] = 0
+      """
+  })
+}
+
 test "a reader that goes away ends the tool with 141" with scenarios {
   with_tool(() => {
     process = start_command("report -a 5 -m 8")

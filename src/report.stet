@@ -7,7 +7,10 @@ import ./extremes
 import ./generator { Generator }
 import ./numbers { with_commas }
 import ./primes
+import ./relations { Relation }
 import ./whole
+
+const passing_merit = 0.1  // This is Knuth's pass mark.
 
 pub data Job { name: Text, seed: Integer }
 
@@ -30,6 +33,7 @@ pub fn text(generator: Generator, jobs: [Job], draws: Integer?) -> Text {
     overview(factored, longest),
     cycles_section(traced, longest, draws),
     digits_section(traced, factored),
+    planes_section(traced, generator.modulus),
   ]
   sections.join("\n")
 }
@@ -109,6 +113,52 @@ fn digits_name(weak: digits.Weakness) -> Text {
   }
 
   "{weak.count.with_noun("digit", "digits")} in base {weak.base}"
+}
+
+fn planes_section(jobs: [TracedJob], modulus: Integer) -> Text {
+  var finder = relations.Finder.new(), findings = List<Text>()
+  for job in jobs { findings.push(planes_table(finder.find(job.cycle))) }
+  "PLANES (each relation holds mod {modulus} for every n, where x[0] is the seed)\n"
+    + by_finding(jobs, findings)
+}
+
+fn planes_table(found: [Relation]) -> Text {
+  var rows: List<List<Text>> = [["outputs", "max planes", "gap", "merit", "", "relation"]]
+  for relation in found {
+    rows.push([
+      "{relation.coefficients.size}",
+      with_commas(relation.planes()),
+      gap_text(relation.length_squared()),
+      merit_text(relation.merit()),
+      if relation.merit() < passing_merit { "POOR" } else { "" },
+      "{sum_text(relation.coefficients)} = {relation.remainder}",
+    ])
+  }
+
+  unicode.format_table(rows, [:right, :right, :right, :right])
+}
+
+// The distance between planes, as a part of the outputs' range, with its denominator cut to tenths.
+fn gap_text(length_squared: Integer) -> Text {
+  tenths = length_squared.mul_int(100).magnitude.sqrt().to_integer()
+  ten = whole.of(10)
+  "1/{with_commas(whole.quotient(tenths, ten))}.{whole.remainder(tenths, ten)}"
+}
+
+// Rounds down, so that a merit that fails is never shown as the pass mark.
+fn merit_text(merit: F64) -> Text { ((merit * 1000.0).floor() / 1000.0).to_fixed(3) }
+
+// Writes a weighted sum of outputs, as in "9 x[n] - 6 x[n+1] + x[n+2]".
+fn sum_text(coefficients: [Integer]) -> Text {
+  var text = ""
+  for offset, coefficient in coefficients {
+    if coefficient.is_zero() { continue }
+    if coefficient.negative { text.add(" - ") } else if not text.is_empty() { text.add(" + ") }
+    if coefficient.abs() != whole.of(1) { text.add("{coefficient.abs()} ") }
+    text.add(if offset == 0 { "x[n]" } else { "x[n+{offset}]" })
+  }
+
+  text
 }
 
 // Writes each finding once, below the names of the jobs that share it.
