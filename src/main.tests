@@ -77,7 +77,7 @@ test "weak low digits are listed once for the jobs that share them" with scenari
         1 decimal digit         0       1  STUCK
         2 decimal digits        0       5
       For zero:
-        none, in the bases that divide the modulus
+        none repeat sooner than the whole value, in bases that divide the modulus
       """
     expect section("WEAK", "-a 23 -m 10^8+1").ends_with("1 digit in base 17        0      16")
   })

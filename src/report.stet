@@ -96,7 +96,10 @@ fn digits_section(jobs: [TracedJob], factored: Factored) -> Text {
 }
 
 fn digits_table(weaknesses: [digits.Weakness]) -> Text {
-  if weaknesses.is_empty() { return "none, in the bases that divide the modulus\n" }
+  if weaknesses.is_empty() {
+    return "none repeat sooner than the whole value, in bases that divide the modulus\n"
+  }
+
   var rows: List<List<Text>> = [["last", "lead-in", "period"]]
   for weak in weaknesses {
     note = if weak.cycle.period == whole.of(1) { "STUCK" } else { "" }
