@@ -1,0 +1,95 @@
+// Shares out a cycle among jobs, so that no two of them ever draw the same value.
+part proofs/stretches
+
+import big { Integer }
+import ./cycles { Cycle }
+import ./whole
+
+// Each job's seed is `spacing` steps after the one before. The first is where the cycle begins, so
+// no job draws from the lead-in.
+pub type Plan {
+  pub readonly cycle: Cycle,
+  pub readonly jobs: Int,
+  pub readonly draws: Integer,
+  pub readonly spacing: Integer,
+}
+  claim 1 <= @draws.value() <= @spacing.value()
+  claim @jobs >= 1 and @jobs * @spacing.value() <= @cycle.period.value()
+
+// Jobs are numbered from 0.
+pub spec fn Plan.seed_of(self, job: Int) -> Int {
+  @cycle.generator.after(@cycle.seed.value(), @cycle.lead_in + job * @spacing.value())
+}
+
+// No value is drawn twice, by one job or by two, even if each job runs on for the whole spacing.
+// A job's first draw is the value after its seed.
+pub proof fn no_value_is_drawn_twice(plan: Plan, job: Int, draw: Int, other: Int, other_draw: Int) {
+  require 0 <= job < plan.jobs, 1 <= draw <= plan.spacing.value()
+  require 0 <= other < plan.jobs, 1 <= other_draw <= plan.spacing.value()
+  require job != other or draw != other_draw
+  claim plan.cycle.generator.after(plan.seed_of(job), draw)
+    != plan.cycle.generator.after(plan.seed_of(other), other_draw)
+
+  if job < other or (job == other and draw < other_draw) {
+    later_draw_differs(plan, job, draw, other, other_draw)
+  } else {
+    later_draw_differs(plan, other, other_draw, job, draw)
+  }
+}
+
+// Returns none if the request is too large.
+pub fn plan(cycle: Cycle, jobs: Int, draws: Integer) -> Plan? {
+  proved require jobs >= 1, draws.value() >= 1
+
+  // A request is refused if it needs more values than the cycle has, and otherwise it's granted.
+  claim (result is none) == (jobs * draws.value() > cycle.period.value())
+  claim if result is some(granted) {
+    granted.cycle == cycle and granted.jobs == jobs and granted.draws == draws
+  }
+
+  widest = whole.quotient(cycle.period, whole.of(jobs))
+  if whole.is_less(widest, draws) { return none }
+  Plan { cycle, jobs, draws, spacing: choose_spacing(draws, widest, cycle.period) }
+}
+
+// Equal shares would be the obvious choice, and a bad one: modulo a power of two, values that are
+// half a period apart differ only in their top bit. So this takes the golden section of an equal
+// share, which is far from any simple fraction, and then tries to avoid the period's factors.
+fn choose_spacing(draws: Integer, widest: Integer, period: Integer) -> Integer {
+  proved require draws.value() <= widest.value()
+  claim draws.value() <= result.value() <= widest.value()
+
+  times_root_five = widest.pow(2).mul_int(5).magnitude.sqrt().to_integer()
+  golden = whole.quotient(times_root_five.sub(widest), whole.of(2))
+  var spacing = if whole.is_less(draws, golden) { golden } else { draws }
+  while not whole.is_less(widest, spacing) {
+    invariant draws.value() <= spacing.value()
+
+    if whole.gcd(spacing, period) == whole.of(1) { return spacing }
+    spacing = spacing.add_int(1)
+  }
+
+  draws
+}
+
+// Returns the seeds of the jobs in `first..end`, so that a long plan can be printed in pieces.
+pub fn Plan.seeds(self, first: Int, end: Int) -> List<Integer> {
+  require 0 <= first <= end <= @jobs
+  claim result.size == end - first
+  claim every index, seed in result { seed.value() == @seed_of(first + index) }
+
+  generator = @cycle.generator
+  stride = generator.leap(@spacing)
+  var seeds = List<Integer>()
+  var seed = generator.jump(@cycle.seed, @spacing.mul_int(first).add_int(@cycle.lead_in))
+  for job in first..end {
+    invariant seeds.size == job - first and seed.value() == @seed_of(job)
+    invariant every index, done in seeds { done.value() == @seed_of(first + index) }
+
+    seeds.push(seed)
+    seed = stride.next(seed)
+    proof next_seed(self, job)
+  }
+
+  seeds
+}

@@ -1,0 +1,29 @@
+import ./cycles { Factored }
+import ./helpers { Dice, Toy, number, written }
+
+type Jobs = Int where 1 <= it <= 12
+
+test "a request is granted if it fits, and then no value is drawn twice" (dice: Dice, jobs: Jobs) {
+  toy = dice.toy()
+  cycle = Factored.new(toy.real()).cycle(whole.of(toy.seed))
+  most = toy.walk().1 / jobs
+  expect plan(cycle, jobs, whole.of(most + 1)) is none
+  for draws in [1, most / 2, most - 1, most].filter(draws => 1 <= draws <= most) {
+    granted = plan(cycle, jobs, whole.of(draws)) else panic("it fits")
+    var drawn = Set<Int>(), drawn_with_seeds = Set<Int>()
+    for seed in granted.seeds(0, jobs) {
+      values = Toy { ..toy, seed: seed.to_int() else panic("it's small") }.run(draws + 1)
+      drawn.extend(values[1..])
+      drawn_with_seeds.extend(values[..draws])  // Some jobs use the seed as their first draw.
+    }
+
+    expect drawn.size == jobs * draws and drawn_with_seeds.size == jobs * draws
+    expect granted.seeds(0, jobs / 2) + granted.seeds(jobs / 2, jobs) == granted.seeds(0, jobs)
+  }
+}
+
+test "jobs don't draw the same low bits in step" {
+  cycle = Factored.new(written("69069", "1", "2^32")).cycle(number("0"))
+  seeds = (plan(cycle, 4, number("1000")) else panic("it fits")).seeds(0, 4)
+  expect Set.of(seeds.map(seed => whole.remainder(seed, number("4")))).size == 4
+}
