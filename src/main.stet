@@ -4,9 +4,13 @@ import cli
 import io
 import printf
 import system
+import ./cycles
+import ./extremes
 import ./generator { Generator, is_remainder }
 import ./numbers
+import ./plan_report
 import ./report
+import ./stretches
 import ./whole
 
 // Audits the random number generator x -> (A x + C) mod M.
@@ -20,6 +24,7 @@ data Options {
 
 type Command =
   | report(seeds: List<Text>, Report)  // audit each SEED or JOB=SEED, or else the best seed
+  | space(Space)                       // suggest seeds whose stretches don't overlap
 
 data Report {
   draws: Text?,  // warn of jobs that would repeat within N draws
@@ -34,8 +39,20 @@ Options is cli.Cli {
   command as "COMMAND"
 }
 
+data Space {
+  jobs: Jobs,   // how many jobs need a seed
+  draws: Text,  // how many values each job draws
+  seed: Text?,  // share out this seed's cycle, in place of the longest one
+}
+
+type Jobs = Int where it >= 1, "has to be at least 1"
+
+Space is cli.Cli {
+  jobs as "-j --jobs N", draws as "-n --draws N", seed as "-s --seed SEED"
+}
+
 // The ways that a run can fail. Each one holds the message for the user.
-type Failure = bad_input(Text) | write_failed(Text)
+type Failure = refused(Text) | bad_input(Text) | write_failed(Text)
 
 fn read_number(what: Str, text: Str) -> Integer {
   numbers.parse(text) else fail Failure.bad_input(
@@ -85,13 +102,29 @@ fn read_job(position: Int, text: Str, generator: Generator) -> report.Job {
 
 fn run_report(generator: Generator, seeds: [Text], options: Report) {
   var jobs = List<report.Job>()
-  for index, text in seeds { jobs.push(read_job(index + 1, text, generator)) }
+  for index, text in seeds {
+    // This saves the prover several seconds of searching.
+    invariant every job in jobs { generator.holds(job.seed.value()) }
+
+    jobs.push(read_job(index + 1, text, generator))
+  }
+
   draws = if options.draws is some(text) { read_count("--draws", text) } else { none }
-  print(report.text(generator, jobs, draws))
+  print(add => add(report.text(generator, jobs, draws)))
 }
 
-fn print(text: Str) {
-  io.with_stdout(add => add(text)) catch e {
+fn run_space(generator: Generator, options: Space) {
+  draws = read_count("--draws", options.draws)
+  seed = if options.seed is some(text) { read_seed("--seed", text, generator) } else { none }
+  factored = cycles.Factored.new(generator)
+  cycle = if seed is some(given) { factored.cycle(given) } else { extremes.longest(factored) }
+  plan = stretches.plan(cycle, options.jobs, draws)
+    else fail Failure.refused(plan_report.refusal(cycle, options.jobs, draws))
+  print(add => plan_report.write(plan, add))
+}
+
+fn print(write: fn(fn([u8]) fails io.Error) fails io.Error) {
+  io.with_stdout(write) catch e {
     fail Failure.write_failed("the output is incomplete: {e.text()}")
   }
 }
@@ -100,6 +133,7 @@ fn run(options: Options) {
   generator = read_generator(options)
   match options.command {
     :report(seeds, report_options) => run_report(generator, seeds, report_options)
+    :space(space_options) => run_space(generator, space_options)
   }
 }
 
@@ -112,6 +146,7 @@ fn main() -> u8 {
   options = cli.read<Options>("lcg-audit") catch e { return cli.report(e) }
   run(options) catch failure {
     return match failure {
+      :refused(message) => report_error(1, message)
       :bad_input(message) => report_error(2, message)
       :write_failed(message) => report_error(3, message)
     }

@@ -100,6 +100,56 @@ test "RANDU's planes are flagged" with scenarios {
   })
 }
 
+// From 0, x -> (5 x + 1) mod 16 gives 1 6 15 12 13 2 11 8 9 14 7 4 5 10 3 0.
+test "a request that just fits is granted" with scenarios {
+  with_tool(() => {
+    expected = """
+      Generator: x -> (5 x + 1) mod 16
+      Cycle: 16, from seed 0
+      Draws asked for each job: 4
+      Draws that are safe for each job: 4
+
+      job  seed
+        1  0
+        2  12
+        3  8
+        4  4
+      """
+    expect run_command("space -a 5 -c 1 -m 16 --jobs 4 --draws 4")
+      == CommandResult { stdout: expected + "\n" }
+  })
+}
+
+// From 1, x -> 2 x mod 20 gives 2, and then goes round 4 8 16 12.
+test "suggested seeds skip the lead-in" with scenarios {
+  with_tool(() => {
+    expect run_command("space -a 2 -m 20 --seed 1 -j 2 -n 2").stdout.ends_with("1  4\n  2  16\n")
+  })
+}
+
+fn refused(message: Str) -> CommandResult {
+  CommandResult { exit_code: 1, stderr: "lcg-audit: refused: the request needs {message}\n" }
+}
+
+test "a request that's too large is refused, with no seeds printed" with scenarios {
+  with_tool(() => {
+    expect run_command("space -a 5 -c 1 -m 16 -j 4 -n 5") == refused(
+      "20 values, but the cycle from seed 0 has only 16. The most that --draws can be is 4"
+    )
+    expect run_command("space -a 2 -m 20 --seed 1 -j 5 -n 1")
+      == refused("5 values, but the cycle from seed 1 has only 4. There are more jobs than values")
+  })
+}
+
+test "a request's numbers are checked" with scenarios {
+  with_tool(() => {
+    expect run_command("space -a 5 -m 8 -j 0 -n 1").exit_code == 2
+    expect run_command("space -a 5 -m 8 -j 1 -n 0") == bad_input("--draws has to be at least 1")
+    expect run_command("space -a 5 -m 8 -j 1 -n 1 -s 8")
+      == bad_input("--seed has to be at least 0 and below the modulus")
+  })
+}
+
 test "a reader that goes away ends the tool with 141" with scenarios {
   with_tool(() => {
     process = start_command("report -a 5 -m 8")
