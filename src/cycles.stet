@@ -43,11 +43,13 @@ pub fn Factored.new(generator: Generator) -> Factored {
   Factored { generator, modulus_primes, period_primes }
 }
 
+// A seed that's larger than the modulus gives the same outputs as its remainder, so it counts as
+// that.
 pub fn Factored.cycle(self, seed: Integer) -> Cycle {
-  proved require @generator.holds(seed.value())
-  claim result.generator == @generator and result.seed == seed
+  claim result.generator == @generator
+  claim result.seed.value() == seed.value().floor_mod(@generator.modulus.value())
 
-  find(@generator, seed, @period_primes)
+  find(@generator, whole.remainder(seed, @generator.modulus), @period_primes)
 }
 
 // The seed's period has to divide the product of `candidates`.

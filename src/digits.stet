@@ -49,9 +49,10 @@ fn low_cycle(cycle: Cycle, divisor: Integer) -> Cycle? {
 
   full = cycle.generator
   if not whole.divides(divisor, full.modulus) { return none }
-  multiplier = whole.remainder(full.multiplier, divisor)
-  increment = whole.remainder(full.increment, divisor)
-  small = Generator.new(multiplier, increment, divisor) catch _ { panic("a base is above 1") }
+  small = Generator.new(full.multiplier, full.increment, divisor) catch _ {
+    panic("a base is above 1")
+  }
+
   proof follows_the_low_digits(full, small, cycle.seed.value())
   cycles.find(small, whole.remainder(cycle.seed, divisor), cycle.period_primes)
 }

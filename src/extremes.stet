@@ -4,7 +4,6 @@
 // step, (a - 1) x + c. So the more factors d shares with the modulus, the shorter the cycle is.
 import big { Integer }
 import ./cycles { Cycle, Factored }
-import ./generator { Generator, is_remainder }
 import ./primes
 import ./whole
 
@@ -19,7 +18,6 @@ pub fn longest(factored: Factored) -> Cycle {
   // Each prime of the modulus rules out at most one remainder, so a small seed will do.
   var seed = whole.of(0)
   while generator.shared_by_steps(seed) != unavoidable { seed = seed.add_int(1) }
-  if not is_remainder(seed, generator.modulus) { panic("some seed avoids each prime") }
   factored.cycle(seed)
 }
 
@@ -34,9 +32,7 @@ pub fn shortest(factored: Factored) -> Cycle {
     if whole.divides(whole.gcd(slope, part), generator.increment) { still = still.mul(part) }
   }
 
-  seed = solve(slope, generator.increment.neg(), still)
-  if not is_remainder(seed, generator.modulus) { panic("`still` divides the modulus") }
-  factored.cycle(seed)
+  factored.cycle(solve(slope, generator.increment.neg(), still))
 }
 
 // Returns the least x for which `slope * x` leaves the same remainder as `target`. There has to be

@@ -14,8 +14,8 @@ pub type Generator {
 
 pub table BadConstant | message: Str {
   modulus             | "the modulus has to be at least 2"
-  multiplier          | "the multiplier has to be at least 0 and below the modulus"
-  increment           | "the increment has to be at least 0 and below the modulus"
+  multiplier          | "the multiplier can't be negative"
+  increment           | "the increment can't be negative"
 }
 
 // A place in a sequence. A claim about every Int would stop at 2^63, but this has no limit.
@@ -43,21 +43,23 @@ pub spec fn Generator.is_leap(self, leap: Generator, steps: Int) -> Bool {
     and every value in 0..@modulus.value() { leap.successor(value) == @after(value, steps) }
 }
 
+// Old programs often have a constant that's larger than the modulus. This keeps its remainder.
 pub fn Generator.new(multiplier: Integer, increment: Integer, modulus: Integer) -> Generator {
+  claim fails == (modulus.value() < 2 or multiplier.value() < 0 or increment.value() < 0)
   claim if succeeds {
-    result.multiplier == multiplier and result.increment == increment and result.modulus == modulus
+    result.modulus == modulus
+      and result.multiplier.value() == multiplier.value().floor_mod(modulus.value())
+      and result.increment.value() == increment.value().floor_mod(modulus.value())
   }
 
   if whole.is_less(modulus, whole.of(2)) { fail BadConstant.modulus }
-  if not is_remainder(multiplier, modulus) { fail BadConstant.multiplier }
-  if not is_remainder(increment, modulus) { fail BadConstant.increment }
-  Generator { multiplier, increment, modulus }
-}
-
-pub fn is_remainder(number: Integer, modulus: Integer) -> Bool {
-  claim result == (0 <= number.value() < modulus.value())
-
-  not whole.is_less(number, whole.of(0)) and whole.is_less(number, modulus)
+  if whole.is_less(multiplier, whole.of(0)) { fail BadConstant.multiplier }
+  if whole.is_less(increment, whole.of(0)) { fail BadConstant.increment }
+  Generator {
+    multiplier: whole.remainder(multiplier, modulus),
+    increment: whole.remainder(increment, modulus),
+    modulus,
+  }
 }
 
 pub fn Generator.formula(self) -> Text { "x -> ({@multiplier} x + {@increment}) mod {@modulus}" }

@@ -6,7 +6,7 @@ import printf
 import system
 import ./cycles
 import ./extremes
-import ./generator { Generator, is_remainder }
+import ./generator { Generator }
 import ./numbers
 import ./plan_report
 import ./report
@@ -67,14 +67,9 @@ fn read_generator(options: Options) -> Generator {
   Generator.new(multiplier, increment, modulus) catch e { fail Failure.bad_input(e.message) }
 }
 
-fn read_seed(what: Str, text: Str, generator: Generator) -> Integer {
-  claim if succeeds { generator.holds(result.value()) }
-
+fn read_seed(what: Str, text: Str) -> Integer {
   seed = read_number(what, text)
-  if not is_remainder(seed, generator.modulus) {
-    fail Failure.bad_input("{what} has to be at least 0 and below the modulus")
-  }
-
+  if seed.negative { fail Failure.bad_input("{what} can't be negative") }
   seed
 }
 
@@ -87,9 +82,7 @@ fn read_count(what: Str, text: Str) -> Integer {
 }
 
 // Reads SEED or JOB=SEED. A job that has no name goes by its position.
-fn read_job(position: Int, text: Str, generator: Generator) -> report.Job {
-  claim if succeeds { generator.holds(result.seed.value()) }
-
+fn read_job(position: Int, text: Str) -> report.Job {
   (before, after) = text.cut_last('=')
   name = if after is none or before.is_blank() {
     "job {position}"
@@ -97,25 +90,19 @@ fn read_job(position: Int, text: Str, generator: Generator) -> report.Job {
     printf.replace_control_chars(before)
   }
 
-  report.Job { name, seed: read_seed("the seed of {name}", after else before, generator) }
+  report.Job { name, seed: read_seed("the seed of {name}", after else before) }
 }
 
 fn run_report(generator: Generator, seeds: [Text], options: Report) {
   var jobs = List<report.Job>()
-  for index, text in seeds {
-    // This saves the prover several seconds of searching.
-    invariant every job in jobs { generator.holds(job.seed.value()) }
-
-    jobs.push(read_job(index + 1, text, generator))
-  }
-
+  for index, text in seeds { jobs.push(read_job(index + 1, text)) }
   draws = if options.draws is some(text) { read_count("--draws", text) } else { none }
   print(add => add(report.text(generator, jobs, draws)))
 }
 
 fn run_space(generator: Generator, options: Space) {
   draws = read_count("--draws", options.draws)
-  seed = if options.seed is some(text) { read_seed("--seed", text, generator) } else { none }
+  seed = if options.seed is some(text) { read_seed("--seed", text) } else { none }
   factored = cycles.Factored.new(generator)
   cycle = if seed is some(given) { factored.cycle(given) } else { extremes.longest(factored) }
   plan = stretches.plan(cycle, options.jobs, draws)

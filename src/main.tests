@@ -17,10 +17,8 @@ test "the report names the generator and factors its modulus" with scenarios {
 test "constants are checked" with scenarios {
   with_tool(() => {
     expect run_command("report -a 0 -m 1") == bad_input("the modulus has to be at least 2")
-    expect run_command("report -a 8 -m 8")
-      == bad_input("the multiplier has to be at least 0 and below the modulus")
-    expect run_command("report -a 5 -c 1-2 -m 8")
-      == bad_input("the increment has to be at least 0 and below the modulus")
+    expect run_command("report -a 0-1 -m 8") == bad_input("the multiplier can't be negative")
+    expect run_command("report -a 5 -c 1-2 -m 8") == bad_input("the increment can't be negative")
     expect run_command("report -a 5 -m eight") == bad_input(
       "the modulus has to be a number such as 65539, 0x5DEECE66D or 2^31-1, of at most 5,000 digits"
     )
@@ -29,10 +27,9 @@ test "constants are checked" with scenarios {
 
 test "seeds and counts are checked" with scenarios {
   with_tool(() => {
-    expect run_command("report -a 5 -m 8 1 8")
-      == bad_input("the seed of job 2 has to be at least 0 and below the modulus")
+    expect run_command("report -a 5 -m 8 1 0-1") == bad_input("the seed of job 2 can't be negative")
     expect run_command("report -a 5 -m 8 payroll=1-2")
-      == bad_input("the seed of payroll has to be at least 0 and below the modulus")
+      == bad_input("the seed of payroll can't be negative")
     expect run_command("report -a 5 -m 8 --draws 0") == bad_input("--draws has to be at least 1")
   })
 }
@@ -42,6 +39,23 @@ fn section(heading: Str, arguments: Str) -> Text {
   output = run_command("report {arguments}").stdout
   found = output.split_text("\n\n").first_where(part => part.starts_with(heading))
   (found else panic("the report has that section")).trim_end()
+}
+
+test "constants and seeds above the modulus count as their remainders" with scenarios {
+  with_tool(() => {
+    expect run_command("report -a 69069 -c 65537 -m 2^16")
+      == run_command("report -a 3533 -c 1 -m 2^16")
+    expect run_command("space -a 5 -m 8 -j 1 -n 1 -s 11")
+      == run_command("space -a 5 -m 8 -j 1 -n 1 -s 3")
+    expect section("CYCLES", "-a 5 -m 8 11").ends_with("job 1    11        0       2")
+  })
+}
+
+test "a job's name can't control the terminal" with scenarios {
+  with_tool(() => {
+    output = run_command("report -a 5 -m 8 pay\u{1b}roll=1").stdout
+    expect output.contains("For pay\u{fffd}roll:") and not output.contains("\u{1b}")
+  })
 }
 
 test "short cycles are flagged" with scenarios {
@@ -145,8 +159,7 @@ test "a request's numbers are checked" with scenarios {
   with_tool(() => {
     expect run_command("space -a 5 -m 8 -j 0 -n 1").exit_code == 2
     expect run_command("space -a 5 -m 8 -j 1 -n 0") == bad_input("--draws has to be at least 1")
-    expect run_command("space -a 5 -m 8 -j 1 -n 1 -s 8")
-      == bad_input("--seed has to be at least 0 and below the modulus")
+    expect run_command("space -a 5 -m 8 -j 1 -n 1 -s 0-1") == bad_input("--seed can't be negative")
   })
 }
 

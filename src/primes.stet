@@ -54,7 +54,7 @@ fn is_prime(number: Integer) -> Bool {
   primes_below = factor(number.sub_int(1))
   var base = whole.of(1)
   while not divisors.is_shown_composite(number, base) {
-    powers = Generator.new(base, whole.of(0), number) catch _ { panic("the base is a remainder") }
+    powers = Generator.new(base, whole.of(0), number) catch _ { panic("the number is at least 2") }
     if periods.is_period(powers, whole.of(1), primes_below) {
       proof full_cycle_means_prime(powers)
       return true

@@ -14,20 +14,20 @@ const passing_merit = 0.1  // This is Knuth's pass mark.
 
 pub data Job { name: Text, seed: Integer }
 
-data TracedJob { name: Text, cycle: Cycle }
+data TracedJob { name: Text, seed: Integer, cycle: Cycle }
 
 // With no jobs, it audits a seed that has the longest cycle.
 pub fn text(generator: Generator, jobs: [Job], draws: Integer?) -> Text {
-  proved require every job in jobs { generator.holds(job.seed.value()) }
-
   factored = Factored.new(generator)
   longest = extremes.longest(factored)
   var traced = List<TracedJob>()
   for job in jobs {
-    traced.push(TracedJob { name: job.name, cycle: factored.cycle(job.seed) })
+    traced.push(TracedJob { name: job.name, seed: job.seed, cycle: factored.cycle(job.seed) })
   }
 
-  if jobs.is_empty() { traced.push(TracedJob { name: "best seed", cycle: longest }) }
+  if jobs.is_empty() {
+    traced.push(TracedJob { name: "best seed", seed: longest.seed, cycle: longest })
+  }
 
   sections = [
     overview(factored, longest),
@@ -63,7 +63,7 @@ fn cycles_section(jobs: [TracedJob], longest: Cycle, draws: Integer?) -> Text {
 
     rows.push([
       job.name,
-      "{cycle.seed}",
+      "{job.seed}",
       "{cycle.lead_in}",
       with_commas(cycle.period),
       warnings.join("; "),

@@ -26,3 +26,20 @@ expect_text err 'is needed'
 
 expect_exit 0 "$PROGRAM" --help
 expect_text out usage
+
+# None of these could finish if it ran through its sequence, or factored by trial division.
+expect_exit 0 timeout 60 "$PROGRAM" report -a 12345 -c 1 -m 18446743979220271189
+expect_text out 'Modulus: 4294967279 * 4294967291'
+
+expect_exit 0 timeout 60 "$PROGRAM" report -a 6364136223846793005 -c 1 -m 2^64 $(seq 1000)
+[ "$(grep -c '^job .* 18,446,744,073,709,551,616$' out)" = 1000 ]
+
+# This is the generator that RANLUX is equivalent to.
+expect_exit 0 timeout 60 "$PROGRAM" report -a 2^576-2^552-2^240+2^216+1 -m 2^576-2^240+1
+expect_text out ', a prime'
+
+expect_exit 0 timeout 60 "$PROGRAM" report -a 5^1763 -c 1 -m 2^4096
+expect_text out 'Modulus: 2^4096'
+
+expect_exit 0 timeout 60 "$PROGRAM" space -a 6364136223846793005 -c 1 -m 2^64 -j 1000000 -n 10^9
+[ "$(tail -n +7 out | awk '{ print $2 }' | sort -u | wc -l)" -eq 1000000 ]

@@ -1,0 +1,77 @@
+#!/usr/bin/env python3
+"""Checks what the built program prints, by running the generators that it describes."""
+import os
+import random
+import re
+import subprocess
+
+
+def audit(generator, *arguments):
+    a, c, m = generator
+    words = [*arguments, "-a", a, "-c", c, "-m", m]
+    return subprocess.run([os.environ["PROGRAM"], *map(str, words)], capture_output=True, text=True)
+
+
+def values(generator, seed, count):
+    a, c, m = generator
+    found = [seed]
+    while len(found) < count:
+        found.append((a * found[-1] + c) % m)
+    return found
+
+
+def walk(generator, seed):
+    """Returns the lead-in and the period."""
+    seen = {}
+    for position, value in enumerate(values(generator, seed, generator[2] + 1)):
+        if value in seen:
+            return seen[value], position - seen[value]
+        seen[value] = position
+
+
+def check_relations(report, generator, seed, count):
+    sequence = values(generator, seed, count + 8)
+    rows = re.findall(r"^ +(\d) +([\d,]+) +1/\S+ +\S+ +(?:POOR)? *(.*) = (\d+)$", report, re.M)
+    assert [int(row[0]) for row in rows] == list(range(2, 9)), report
+    for _, planes, left, remainder in rows:
+        terms = [
+            (int(sign + (size or "1")), int(offset or 0))
+            for sign, size, offset in re.findall(r"(-?) ?(\d*) ?x\[n\+?(\d*)\]", left)
+        ]
+        sums = {sum(weight * sequence[n + offset] for weight, offset in terms) for n in range(count)}
+        assert terms and {total % generator[2] for total in sums} == {int(remainder)}, report
+        assert len(sums) <= int(planes.replace(",", "")), report
+
+
+def check_stretches(generator, seed, jobs, period):
+    draws = period // jobs
+    refusal = audit(generator, "space", "-s", seed, "-j", jobs, "-n", draws + 1)
+    assert (refusal.returncode, refusal.stdout) == (1, ""), refusal
+    for asked in {draws, draws // 3} - {0}:
+        plan = audit(generator, "space", "-s", seed, "-j", jobs, "-n", asked).stdout
+        safe = int(re.search(r"safe for each job: (.*)", plan)[1].replace(",", ""))
+        rows = re.findall(r"^ *(\d+)  (\d+)$", plan, re.M)
+        assert safe >= asked and [int(job) for job, _ in rows] == list(range(1, jobs + 1)), plan
+        drawn = {value for _, start in rows for value in values(generator, int(start), safe + 1)[1:]}
+        assert len(drawn) == jobs * safe, plan
+
+
+rng = random.Random(1)
+for _ in range(300):
+    m = rng.choice([rng.randrange(2, 30), rng.randrange(2, 5000), 2**12, 10**4, 2**3 * 3**4 * 7])
+    generator = (rng.randrange(m), rng.choice([0, rng.randrange(m)]), m)
+    seed = rng.randrange(m)
+    lead_in, period = walk(generator, seed)
+    report = audit(generator, "report", seed).stdout
+    assert re.search(rf"^job 1 +{seed} +{lead_in} +{period:,}( |$)", report, re.M), report
+    check_relations(report, generator, seed, lead_in + period)
+    check_stretches(generator, seed, rng.randrange(1, 9), period)
+
+# These are too long to run through, so only their first outputs are tried.
+for m in [2**31 - 1, 2**48, 10**20, 2**64 - 59, 2**128]:
+    generator = (rng.randrange(m), rng.randrange(m), m)
+    seed = rng.randrange(m)
+    check_relations(audit(generator, "report", seed).stdout, generator, seed, 1000)
+
+# A plan that's printed in several pieces.
+check_stretches((69069, 1, 2**16), 0, 10_000, 2**16)
