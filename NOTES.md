@@ -14,3 +14,20 @@
 4. Jobs that use the suggested seeds never draw the same value.
 5. A request that's too large for the cycle is refused, and one that fits is granted.
 6. I get my answer without waiting for the generator to run through its sequence.
+
+## Other rules that a user would notice
+- The outputs are the generator's whole values. A job that scales them or drops their low bits has
+  other patterns, which aren't audited.
+- A job's first draw is the value after its seed.
+- A constant or a seed that's at or above the modulus counts as its remainder, which gives the same
+  outputs. The report shows such a seed as it was given, and counts the lead-in from its remainder.
+- Negative numbers are refused, since languages disagree about their remainders. So is a modulus
+  below 2.
+- Each term of a number has at most 5,000 digits, which is the big number library's limit for
+  reading. It stops a slip such as 2^3100000000000 from using up the memory.
+- Relations belong to a seed, and have to hold in its lead-in too. So the cycle alone may have a
+  shorter one, and a generator with no increment may do worse than a table that's for all seeds.
+- Suggested seeds are on the cycle, and the lead-in's values don't count toward a request.
+- The spacing between suggested seeds is about 0.618 of an equal share, or the draws asked for if
+  that's more. It's then raised until it has no factor in common with the period, if there's room.
+  Equal shares would give the jobs the same low digits in step.

@@ -1,4 +1,89 @@
 # lcg-audit
 
 Audits a random number generator of the form `x -> (A x + C) mod M`, without running through its
-sequence.
+sequence. It finds each seed's exact period, its weak low digits and the planes that its outputs
+fall on, and suggests seeds for jobs that need separate stretches.
+
+Build it with `stet release -o out/lcg-audit`.
+
+## Audit the seeds that your jobs use
+
+    $ out/lcg-audit report -a 65539 -c 0 -m 2^31 payroll=1 billing=1024 --draws 10^6
+    Generator: x -> (65539 x + 0) mod 2147483648
+    Modulus: 2^31
+    Longest cycle: 536,870,912, as from seed 1
+    Shortest cycle: 1, as from seed 0
+
+    CYCLES
+    job      seed  lead-in       period
+    payroll     1        0  536,870,912
+    billing  1024        0      524,288  SHORT: 1/1,024 of the longest cycle; REPEATS after draw 524,288
+
+    WEAK LOW DIGITS
+    For payroll:
+      last     lead-in  period
+      1 bit          0       1  STUCK
+      2 bits         0       2
+    ...
+    PLANES (each relation holds mod 2147483648 for every n, where x[0] is the seed)
+    For payroll:
+      outputs  max planes         gap  merit        relation
+            2      32,770  1/23,171.8  0.785        16387 x[n] + 16383 x[n+1] = 1073741824
+            3          15      1/10.8  0.000  POOR  9 x[n] - 6 x[n+1] + x[n+2] = 0
+    ...
+
+Job names, `-c` and `--draws` are optional. With no seeds, it audits one that has the longest cycle.
+A number may be written as `65539`, `0x5DEECE66D` or `2^31-1`.
+
+- The **lead-in** is how many values, counting the seed, come before the cycle. A cycle is SHORT if
+  another seed has a longer one, or if it's under 1% of the modulus.
+- **Low digits** are listed if they repeat sooner than the whole value does. It tries the last 1, 2,
+  3, 4, 8, 16, ... digits in each prime base that divides the modulus, with ten in place of five for
+  an even modulus.
+- Each **relation** is a shortest one among 2 to 8 consecutive outputs. The gap is the distance
+  between its planes, as a part of the outputs' range. The merit is Knuth's figure for the spectral
+  test: above 1 is good, and below 0.1 is POOR.
+
+## Get seeds that don't overlap
+
+    $ out/lcg-audit space -a 65539 -m 2^31 --jobs 4 --draws 10^6
+    Generator: x -> (65539 x + 0) mod 2147483648
+    Cycle: 536,870,912, from seed 1
+    Draws asked for each job: 1,000,000
+    Draws that are safe for each job: 82,951,117
+
+    job  seed
+      1  1
+      2  1227889875
+      3  677303785
+      4  843041547
+
+It shares out the longest cycle, or the one that `--seed` leads to. Every job has to move to its
+new seed. Separate stretches of a poor generator are still poor, and aren't independent.
+
+The exit code is 0 for an answer, whatever it says, 1 for a request that's too large for the cycle,
+2 for bad input, and 3 if the output couldn't be written.
+
+## How long it takes
+A modulus of up to 64 bits takes a small part of a second, and 2^4096 takes about a second. Beyond
+64 bits, the time depends on factoring the modulus, and p - 1 for each prime p that turns up. Two
+prime factors of 17 digits or more in one of those take a minute, and each two further digits take
+ten times as long. It then says on standard error that it's still factoring, and keeps going.
+
+## What's proved, and what's only tested
+These are proved for numbers of any size:
+- The modulus's factors are primes, and multiply to it.
+- A seed's values are all different up to its lead-in plus its period, and the next is the one that
+  ends the lead-in. So the period is the smallest true one. The same holds for the low digits.
+- A relation holds at every place in the seed's sequence, including the lead-in.
+- Jobs that start from the suggested seeds never draw a value twice, within the safe number of
+  draws, which is at least the number asked for.
+- A request is refused exactly when jobs times draws is more than the period.
+
+Primes, periods and relations are found by unproved searches, and checked on every call. It's those
+checks that are proved, so a faulty search could crash or never end, but not give a wrong answer.
+
+These are only tested, against brute force on small generators and published figures on large ones:
+that the searches succeed, and quickly; that a relation is the shortest and isn't trivial; the
+planes, gaps and merits; the longest and shortest cycles; which digits are listed; the warnings; and
+reading the command line and printing the results.
