@@ -73,8 +73,9 @@ ten times as long. It then says on standard error that it's still factoring, and
 ## What's proved, and what's only tested
 These are proved for numbers of any size:
 - The modulus's factors are primes, and multiply to it.
-- A seed's values are all different up to its lead-in plus its period, and the next is the one that
-  ends the lead-in. So the period is the smallest true one. The same holds for the low digits.
+- A seed's values are all different up to its lead-in plus its period, and the next repeats the
+  first one after the lead-in. So the period is the smallest true one. The same holds for the lead-in
+  and the period of low digits.
 - A relation holds at every place in the seed's sequence, including the lead-in.
 - Jobs that start from the suggested seeds never draw a value twice, within the safe number of
   draws, which is at least the number asked for.

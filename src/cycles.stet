@@ -69,6 +69,8 @@ pub fn find(generator: Generator, seed: Integer, candidates: [Integer]) -> Cycle
   var entry = seed, lead_in: Size = 0
   while not whole.is_same(lap.next(entry), entry) {
     invariant entry.value() == generator.after(seed.value(), lead_in)
+
+    // This is why the lead-in is the shortest.
     invariant is_before_cycle(generator, seed.value(), lead_in, period.value())
 
     entry = generator.next(entry)

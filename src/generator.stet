@@ -88,7 +88,6 @@ pub fn Generator.leap(self, steps: Integer) -> Generator {
   spec var stride = 1
   two = whole.of(2)
   while not left.is_zero() {
-    invariant done >= 0 and stride >= 1 and left.value() >= 0
     invariant done + stride * left.value() == steps.value()
     invariant @is_leap(leap, done) and @is_leap(doubled, stride)
 

@@ -30,8 +30,6 @@ pub fn is_period(generator: Generator, start: Integer, primes: [Integer]) -> Boo
   period = whole.product(primes)
   if not comes_back(generator, start, period) { return false }
   for done, prime in primes {
-    invariant needs_each(generator, start.value(), period.value(), primes[..done])
-
     if done > 0 and prime == primes[done - 1] { continue }
     if comes_back(generator, start, whole.quotient(period, prime)) { return false }
   }

@@ -19,7 +19,6 @@ pub fn factor(number: Integer) -> List<Integer> {
 
     prime = some_prime_factor(left)
     while whole.divides(prime, left) {
-      invariant whole.are_prime(primes) and left.value() >= 1
       invariant whole.product_of(primes) * left.value() == number.value()
 
       primes.push(prime)

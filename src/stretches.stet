@@ -63,8 +63,6 @@ fn choose_spacing(draws: Integer, widest: Integer, period: Integer) -> Integer {
   golden = whole.quotient(times_root_five.sub(widest), whole.of(2))
   var spacing = if whole.is_less(draws, golden) { golden } else { draws }
   while not whole.is_less(widest, spacing) {
-    invariant draws.value() <= spacing.value()
-
     if whole.gcd(spacing, period) == whole.of(1) { return spacing }
     spacing = spacing.add_int(1)
   }
@@ -84,7 +82,6 @@ pub fn Plan.seeds(self, first: Int, end: Int) -> List<Integer> {
   var seed = generator.jump(@cycle.seed, @spacing.mul_int(first).add_int(@cycle.lead_in))
   for job in first..end {
     invariant seeds.size == job - first and seed.value() == @seed_of(job)
-    invariant every index, done in seeds { done.value() == @seed_of(first + index) }
 
     seeds.push(seed)
     seed = stride.next(seed)

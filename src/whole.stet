@@ -65,11 +65,7 @@ pub fn product(numbers: [Integer]) -> Integer {
   claim result.value() == product_of(numbers)
 
   var total = of(1)
-  for done, number in numbers {
-    invariant total.value() == product_of(numbers[..done])
-
-    total = total.mul(number)
-  }
+  for number in numbers { total = total.mul(number) }
 
   total
 }

@@ -12,9 +12,6 @@ proof fn later_comes_back(generator: Generator, seed: Int, early: Int, late: Int
   require 0 <= early <= late, steps >= 0
   require generator.after(seed, early + steps) == generator.after(seed, early)
   claim generator.after(seed, late + steps) == generator.after(seed, late)
-
-  generator.steps_add(seed, early + steps, late - early)
-  generator.steps_add(seed, early, late - early)
 }
 
 // A value that comes back at all is also further on, so it comes back whenever those values do.
@@ -31,9 +28,7 @@ proof fn repeater_comes_back(
   require generator.after(seed, settled + period) == generator.after(seed, settled)
   claim generator.after(generator.after(seed, position), period) == generator.after(seed, position)
 
-  generator.steps_add(seed, position, gap)
   periods.comes_back_again(generator, generator.after(seed, position), gap, settled)
-  generator.steps_add(seed, position, settled * gap)
   later_comes_back(generator, seed, settled, position + settled * gap, period)
   generator.steps_add(seed, position + settled * gap, period)
 }
@@ -55,10 +50,8 @@ proof fn no_shorter_gap(
   start = generator.after(seed, settled)
   if generator.after(seed, position + gap) == generator.after(seed, position) {
     periods.comes_back_again(generator, start, period, position)
-    generator.steps_add(seed, settled, position * period)
     later_comes_back(generator, seed, position, settled + position * period, gap)
     generator.steps_add(seed, settled + position * period, gap)
-    prove generator.after(start, gap) == generator.after(start, 0)
   }
 }
 

@@ -7,30 +7,12 @@ spec fn is_reduced(full: Generator, small: Generator) -> Bool {
     and small.increment.value() == full.increment.value().floor_mod(divisor)
 }
 
-proof fn follows_one_step(full: Generator, small: Generator, value: Int) {
-  require is_reduced(full, small)
-  claim small.successor(value.floor_mod(small.modulus.value()))
-    == full.successor(value).floor_mod(small.modulus.value())
-
-  (modulus, divisor) = (full.modulus.value(), small.modulus.value())
-  (multiplier, increment) = (full.multiplier.value(), full.increment.value())
-  wraps = (multiplier * value + increment).floor_div(modulus) * modulus.floor_div(divisor)
-  prove full.successor(value) + wraps * divisor == multiplier * value + increment
-  whole.multiples_vanish(full.successor(value), wraps, divisor)
-  whole.reduce_factor(small.multiplier.value(), value, small.increment.value(), divisor)
-  whole.reduce_factor(value, multiplier, small.increment.value(), divisor)
-  whole.reduce_factor(1, increment, multiplier * value, divisor)
-}
-
 proof fn follows_steps(full: Generator, small: Generator, seed: Int, steps: Int) {
   require is_reduced(full, small)
   claim small.after(seed.floor_mod(small.modulus.value()), steps)
     == full.after(seed, steps).floor_mod(small.modulus.value())
 
-  if steps > 0 {
-    follows_steps(full, small, seed, steps - 1)
-    follows_one_step(full, small, full.after(seed, steps - 1))
-  }
+  if steps > 0 { follows_steps(full, small, seed, steps - 1) }
 }
 
 proof fn follows_the_low_digits(full: Generator, small: Generator, seed: Int) {

@@ -26,7 +26,6 @@ proof fn composed_step(first: Generator, second: Generator, both: Generator, val
   whole.reduce_factor(b, a * value + c, d, m)
   whole.reduce_factor(value, b * a, both.increment.value(), m)
   whole.reduce_factor(1, b * c + d, value * (b * a), m)
-  prove b * (a * value + c) + d == 1 * (b * c + d) + value * (b * a)
 }
 
 proof fn leaps_add(

@@ -30,6 +30,7 @@ proof fn no_sooner(generator: Generator, start: Int, primes: [Integer], steps: I
   period = whole.product_of(primes)
   (laps, rest) = (period.floor_div(steps), period.floor_mod(steps))
   if generator.after(start, steps) == start {
+    // The whole laps change nothing, so the rest has to bring the start back.
     comes_back_again(generator, start, steps, laps)
     generator.steps_add(start, laps * steps, rest)
     if rest > 0 {

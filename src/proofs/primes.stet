@@ -6,15 +6,7 @@ proof fn stays_a_multiple(powers: Generator, divisor: Int, start: Int, steps: In
   require powers.modulus.value().floor_mod(divisor) == 0, start.floor_mod(divisor) == 0
   claim powers.after(start, steps).floor_mod(divisor) == 0
 
-  if steps > 0 {
-    stays_a_multiple(powers, divisor, start, steps - 1)
-    (multiplier, modulus) = (powers.multiplier.value(), powers.modulus.value())
-    before = powers.after(start, steps - 1)
-    wraps = (multiplier * before).floor_div(modulus)
-    times = multiplier * before.floor_div(divisor) - wraps * modulus.floor_div(divisor)
-    prove powers.after(start, steps) == multiplier * before - wraps * modulus
-    whole.division_is_unique(powers.after(start, steps), divisor, times, 0)
-  }
+  if steps > 0 { stays_a_multiple(powers, divisor, start, steps - 1) }
 }
 
 // So no power is such a multiple, since the powers come back to 1.

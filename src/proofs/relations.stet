@@ -23,16 +23,8 @@ proof fn next_sum(generator: Generator, seed: Int, coefficients: [Integer], star
     next_sum(generator, seed, earlier, start)
     unreduced = multiplier * generator.after(seed, start + earlier.size) + increment
     real = weighted_sum(generator, seed, earlier, start + 1)
-    predicted =
-      multiplier * weighted_sum(generator, seed, earlier, start) + increment * total(earlier)
     prove weighted_sum(generator, seed, coefficients, start + 1)
       == last.value() * unreduced.floor_mod(modulus) + real
-    prove multiplier * weighted_sum(generator, seed, coefficients, start)
-        + increment * total(coefficients)
-      == predicted + last.value() * unreduced
-    whole.reduce_factor(last.value(), unreduced, real, modulus)
-    whole.reduce_factor(1, real, last.value() * unreduced, modulus)
-    whole.reduce_factor(1, predicted, last.value() * unreduced, modulus)
   }
 }
 

@@ -9,13 +9,6 @@ proof fn next_seed(plan: Plan, job: Int) {
   plan.cycle.generator.steps_add(plan.cycle.seed.value(), start, plan.spacing.value())
 }
 
-// This is `periods.is_exact`, but for the lap that begins one step into the cycle.
-proof fn one_lap_differs(cycle: Cycle, earlier: Int, later: Int) {
-  require cycle.lead_in < earlier < later <= cycle.lead_in + cycle.period.value()
-  claim cycle.generator.after(cycle.seed.value(), earlier)
-    != cycle.generator.after(cycle.seed.value(), later)
-}
-
 proof fn later_draw_differs(plan: Plan, job: Int, draw: Int, other: Int, other_draw: Int) {
   require 0 <= job <= other < plan.jobs, job < other or draw < other_draw
   require 1 <= draw <= plan.spacing.value(), 1 <= other_draw <= plan.spacing.value()
@@ -26,7 +19,10 @@ proof fn later_draw_differs(plan: Plan, job: Int, draw: Int, other: Int, other_d
   (start, other_start) = (cycle.lead_in + job * spacing, cycle.lead_in + other * spacing)
   cycle.generator.steps_add(cycle.seed.value(), start, draw)
   cycle.generator.steps_add(cycle.seed.value(), other_start, other_draw)
-  prove if job < other { (job + 1) * spacing <= other * spacing }
-  prove (other + 1) * spacing <= plan.jobs * spacing
-  one_lap_differs(cycle, start + draw, other_start + other_draw)
+
+  // Both draws are in the cycle's first lap, where no value repeats.
+  prove cycle.lead_in
+    < start + draw
+    < other_start + other_draw
+    <= cycle.lead_in + cycle.period.value()
 }

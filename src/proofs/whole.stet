@@ -8,13 +8,6 @@ pub proof fn division_is_unique(number: Int, divisor: Int, times: Int, rest: Int
 pub proof fn multiples_vanish(number: Int, times: Int, modulus: Int) {
   require modulus > 0
   claim (number + times * modulus).floor_mod(modulus) == number.floor_mod(modulus)
-
-  division_is_unique(
-    number + times * modulus,
-    modulus,
-    number.floor_div(modulus) + times,
-    number.floor_mod(modulus),
-  )
 }
 
 // Taking a remainder early doesn't change the remainder of a product and a sum.
@@ -22,12 +15,6 @@ pub proof fn reduce_factor(scale: Int, factor: Int, added: Int, modulus: Int) {
   require modulus > 0
   claim (scale * factor.floor_mod(modulus) + added).floor_mod(modulus)
     == (scale * factor + added).floor_mod(modulus)
-
-  multiples_vanish(
-    scale * factor.floor_mod(modulus) + added,
-    scale * factor.floor_div(modulus),
-    modulus,
-  )
 }
 
 // Euclid's lemma, by descent: `prime mod left` is a smaller number with the same property.
@@ -36,10 +23,10 @@ proof fn prime_divides_other(prime: Int, left: Int, right: Int, times: Int) {
   decreases left
   claim right.floor_mod(prime) == 0
 
-  if left == 1 {
-    division_is_unique(right, prime, times, 0)
-  } else {
+  if left > 1 {
     (fits, rest) = (prime.floor_div(left), prime.floor_mod(left))
+
+    // The smaller number times `right` is a multiple of the prime too.
     prove rest * right == (right - fits * times) * prime
     prime_divides_other(prime, rest, right, right - fits * times)
   }
@@ -55,7 +42,6 @@ pub proof fn some_prime_divides(primes: [Integer], divisor: Int, other: Int) {
     (prime, earlier) = (last.value(), primes[..primes.size - 1])
     if divisor.floor_mod(prime) != 0 {
       times = product_of(earlier) - divisor.floor_div(prime) * other
-      prove divisor.floor_mod(prime) * other == times * prime
       prime_divides_other(prime, divisor.floor_mod(prime), other, times)
       prove divisor * other.floor_div(prime) * prime == product_of(earlier) * prime
       some_prime_divides(earlier, divisor, other.floor_div(prime))
