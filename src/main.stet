@@ -130,6 +130,9 @@ fn report_error(exit_code: u8, message: Str) -> u8 {
 }
 
 fn main() -> u8 {
+  // The exit code is never 0 if a part of the answer was lost.
+  claim if result == 0 { io.with_stdout never failed }
+
   options = cli.read<Options>("lcg-audit") catch e { return cli.report(e) }
   run(options) catch failure {
     return match failure {

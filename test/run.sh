@@ -43,3 +43,15 @@ expect_text out 'Modulus: 2^4096'
 
 expect_exit 0 timeout 60 "$PROGRAM" space -a 6364136223846793005 -c 1 -m 2^64 -j 1000000 -n 10^9
 [ "$(tail -n +7 out | awk '{ print $2 }' | sort -u | wc -l)" -eq 1000000 ]
+
+# Output that's lost mustn't pass for an answer, whether the last write fails or an early one.
+# The last plan could never be printed in full, so it also has to stop at the failure.
+without_output() { timeout 60 "$PROGRAM" "$@" >&-; }
+
+expect_exit 3 without_output report -a 65539 -m 2^31
+expect_text err 'lcg-audit: the output is incomplete'
+
+for jobs in 2 1000000000000; do
+  expect_exit 3 without_output space -a 5 -c 1 -m 2^64 -j $jobs -n 1
+  expect_text err 'lcg-audit: the output is incomplete'
+done
