@@ -19,6 +19,25 @@ pub spec fn is_exact(generator: Generator, seed: Int, lead_in: Int, period: Int)
     }
 }
 
+// What that means for the whole sequence: a value of the lead-in never comes back, and any other
+// comes back after each whole period and at no other time.
+pub proof fn repeats_only_by_periods(
+  generator: Generator,
+  seed: Int,
+  lead_in: Int,
+  period: Int,
+  position: Int,
+  gap: Int,
+) {
+  require is_exact(generator, seed, lead_in, period), position >= 0, gap >= 1
+  claim (generator.after(seed, position + gap) == generator.after(seed, position))
+    == (position >= lead_in and gap.floor_mod(period) == 0)
+
+  is_in_first_lap(generator, seed, lead_in, period, position)
+  is_in_first_lap(generator, seed, lead_in, period, position + gap)
+  whole.same_remainder(position - lead_in, gap, period)
+}
+
 // Returns true if `start` comes back after the product of `primes` steps, and no sooner. A shorter
 // period would divide that product, so it's enough to try leaving out each prime.
 pub fn is_period(generator: Generator, start: Integer, primes: [Integer]) -> Bool {

@@ -62,3 +62,29 @@ proof fn period_is_exact(generator: Generator, start: Int, primes: [Integer]) {
     no_sooner(generator, start, primes, earlier + period - later)
   }
 }
+
+// Where the value at this position first appears.
+spec fn first_place(lead_in: Int, period: Int, position: Int) -> Int {
+  if position < lead_in or period < 1 { return position }
+  lead_in + (position - lead_in).floor_mod(period)
+}
+
+proof fn is_in_first_lap(
+  generator: Generator,
+  seed: Int,
+  lead_in: Int,
+  period: Int,
+  position: Int,
+) {
+  require is_exact(generator, seed, lead_in, period), position >= 0
+  decreases position
+  claim generator.after(seed, position)
+    == generator.after(seed, first_place(lead_in, period, position))
+
+  if position >= lead_in + period {
+    is_in_first_lap(generator, seed, lead_in, period, position - period)
+    generator.steps_add(seed, lead_in + period, position - lead_in - period)
+    generator.steps_add(seed, lead_in, position - lead_in - period)
+    whole.multiples_vanish(position - lead_in, -1, period)
+  }
+}

@@ -10,6 +10,15 @@ pub proof fn multiples_vanish(number: Int, times: Int, modulus: Int) {
   claim (number + times * modulus).floor_mod(modulus) == number.floor_mod(modulus)
 }
 
+pub proof fn same_remainder(number: Int, added: Int, modulus: Int) {
+  require modulus > 0
+  claim ((number + added).floor_mod(modulus) == number.floor_mod(modulus))
+    == (added.floor_mod(modulus) == 0)
+
+  multiples_vanish(number, added.floor_div(modulus), modulus)
+  multiples_vanish(0, (number + added).floor_div(modulus) - number.floor_div(modulus), modulus)
+}
+
 // Taking a remainder early doesn't change the remainder of a product and a sum.
 pub proof fn reduce_factor(scale: Int, factor: Int, added: Int, modulus: Int) {
   require modulus > 0
