@@ -4,7 +4,7 @@ import cli
 import io
 import printf
 import system
-import ./cycles
+import ./cycles { Cycle }
 import ./extremes
 import ./generator { Generator }
 import ./numbers
@@ -60,7 +60,21 @@ fn read_number(what: Str, text: Str) -> Integer {
   )
 }
 
+// The generator has the constants that were typed, each in its own place.
+spec fn is_as_typed(generator: Generator, options: Options) -> Bool {
+  numbers.parse(options.modulus) == generator.modulus
+    and is_remainder_of(generator, generator.multiplier, options.multiplier)
+    and is_remainder_of(generator, generator.increment, options.increment)
+}
+
+spec fn is_remainder_of(generator: Generator, kept: Integer, typed: Str) -> Bool {
+  numbers.parse(typed) is some(number)
+    and kept.value() == number.value().floor_mod(generator.modulus.value())
+}
+
 fn read_generator(options: Options) -> Generator {
+  claim if succeeds { is_as_typed(result, options) }
+
   multiplier = read_number("the multiplier", options.multiplier)
   increment = read_number("the increment", options.increment)
   modulus = read_number("the modulus", options.modulus)
@@ -100,7 +114,32 @@ fn run_report(generator: Generator, seeds: [Text], options: Report) {
   print(add => add(report.text(generator, jobs, draws)))
 }
 
+// These are the jobs and the draws that were asked for, on the given seed's cycle or the longest.
+spec fn is_requested(options: Space, cycle: Cycle, jobs: Int, draws: Integer) -> Bool {
+  jobs == options.jobs
+    and numbers.parse(options.draws) == draws
+    and if options.seed is some(typed) {
+      is_remainder_of(cycle.generator, cycle.seed, typed)
+    } else {
+      extremes.is_longest(cycle)
+    }
+}
+
 fn run_space(generator: Generator, options: Space) {
+  claim before plan_report.write(plan, _) {
+    plan.cycle.generator == generator and is_requested(options, plan.cycle, plan.jobs, plan.draws)
+  }
+
+  // A request that fits is never refused. With no seed, that's one that fits any cycle at all.
+  claim before plan_report.refusal(cycle, jobs, draws) {
+    cycle.generator == generator
+      and is_requested(options, cycle, jobs, draws)
+      and jobs * draws.value() > cycle.period.value()
+  }
+
+  claim if fails :refused(_) { plan_report.refusal called }
+  claim if succeeds { plan_report.write called }
+
   draws = read_count("--draws", options.draws)
   seed = if options.seed is some(text) { read_seed("--seed", text) } else { none }
   factored = cycles.Factored.new(generator)
@@ -117,6 +156,9 @@ fn print(write: fn(fn([u8]) fails io.Error) fails io.Error) {
 }
 
 fn run(options: Options) {
+  claim before run_report(generator, _, _) { is_as_typed(generator, options) }
+  claim before run_space(generator, _) { is_as_typed(generator, options) }
+
   generator = read_generator(options)
   match options.command {
     :report(seeds, report_options) => run_report(generator, seeds, report_options)

@@ -134,6 +134,17 @@ test "a request that just fits is granted" with scenarios {
   })
 }
 
+// Seed 0 stands still here, and all of the others are on one cycle.
+test "with no seed, the longest cycle is shared out" with scenarios {
+  with_tool(() => {
+    granted = run_command("space -a 16807 -m 2^31-1 -j 2 -n 100")
+    expect granted.exit_code == 0 and granted.stdout.contains("Cycle: 2,147,483,646, from seed 1\n")
+    expect run_command("space -a 16807 -m 2^31-1 -j 2 -n 2^30-1").exit_code == 0
+    expect run_command("space -a 16807 -m 2^31-1 -j 2 -n 2^30").exit_code == 1
+    expect run_command("space -a 16807 -m 2^31-1 -j 2 -n 100 --seed 0").exit_code == 1
+  })
+}
+
 // From 1, x -> 2 x mod 20 gives 2, and then goes round 4 8 16 12.
 test "suggested seeds skip the lead-in" with scenarios {
   with_tool(() => {
