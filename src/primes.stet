@@ -69,8 +69,25 @@ pub data PrimePower { prime: Integer, exponent: Size }
 
 // Counts the primes that `factor` returned, and puts the smallest first.
 pub fn powers(primes: [Integer]) -> List<PrimePower> {
+  // Each prime is listed once, with the number of times that it's in the product.
+  claim every power in result {
+    power.exponent >= 1 and power.exponent == primes.count(prime => prime == power.prime)
+  }
+
+  claim every prime in primes { result.any(power => power.prime == prime) }
+  claim result.all_distinct(power => power.prime)
+
   var counts = Map<Integer, Int>()
-  for prime in primes { counts.increment(prime) }
+  for done, prime in primes {
+    invariant every counted, exponent in counts {
+      exponent >= 1 and exponent == primes[..done].count(other => other == counted)
+    }
+
+    invariant every earlier in primes[..done] { counts.has(earlier) }
+
+    counts.increment(prime)
+  }
+
   var found = counts.map((prime, exponent) => PrimePower { prime, exponent })
   found.sort_with((left, right) => whole.is_less(left.prime, right.prime))
   found
