@@ -7,19 +7,65 @@ part proofs/digits
 import big { Integer }
 import ./cycles { Cycle }
 import ./generator { Generator, Position }
+import ./periods
 import ./primes
 import ./whole
 
-// The last `count` digits in this base, and how they repeat.
-pub data Weakness { base: Integer, count: Size, cycle: Cycle }
+// The last `count` digits in this base of one seed's sequence, and how they repeat.
+pub type Weakness {
+  pub readonly generator: Generator,
+  pub readonly seed: Integer,
+  pub readonly base: Integer,
+  pub readonly count: Size,
+  pub readonly cycle: Cycle,
+}
+  claim @base.value() >= 2, @count >= 1
+  claim every position: Position {
+    @cycle.generator.after(@cycle.seed.value(), position.steps) == @digits_at(position.steps)
+  }
+
+pub spec fn Weakness.digits_at(self, steps: Int) -> Int {
+  @generator.after(@seed.value(), steps).floor_mod(big.power(@base.value(), @count))
+}
+
+// The lead-in and the period that are reported are exactly those of the real outputs' digits.
+pub proof fn digits_repeat_as_reported(weak: Weakness, position: Int, gap: Int) {
+  require position >= 0, gap >= 1
+  claim (weak.digits_at(position + gap) == weak.digits_at(position))
+    == (position >= weak.cycle.lead_in and gap.floor_mod(weak.cycle.period.value()) == 0)
+
+  low = weak.cycle
+  prove low.generator.after(low.seed.value(), Position { steps: position }.steps)
+    == weak.digits_at(position)
+  prove low.generator.after(low.seed.value(), Position { steps: position + gap }.steps)
+    == weak.digits_at(position + gap)
+  periods.repeats_only_by_periods(
+    low.generator,
+    low.seed.value(),
+    low.lead_in,
+    low.period.value(),
+    position,
+    gap,
+  )
+}
 
 // Tries the last 1, 2, 3, 4, 8, 16, ... digits, in each base that the modulus makes weak.
 pub fn weaknesses(cycle: Cycle, modulus_primes: [Integer]) -> List<Weakness> {
+  proved require whole.are_prime(modulus_primes)
+
+  // Each is about this seed's sequence, and does repeat sooner than the whole value.
+  claim every weak in result {
+    weak.generator == cycle.generator
+      and weak.seed == cycle.seed
+      and weak.cycle.period.value() < cycle.period.value()
+  }
+
   var found = List<Weakness>()
   for base in bases(cycle.generator.modulus, modulus_primes) {
     var count: Size = 1
-    while low_cycle(cycle, base.pow(count)) is some(low) and low.period != cycle.period {
-      found.push(Weakness { base, count, cycle: low })
+    while low_cycle(cycle, base.pow(count)) is some(low)
+        and whole.is_less(low.period, cycle.period) {
+      found.push(Weakness { generator: cycle.generator, seed: cycle.seed, base, count, cycle: low })
       count = if count < 4 { count + 1 } else { count * 2 }
     }
   }
@@ -29,6 +75,9 @@ pub fn weaknesses(cycle: Cycle, modulus_primes: [Integer]) -> List<Weakness> {
 
 // The modulus's primes, but with ten in place of five if it can be, since people read decimals.
 fn bases(modulus: Integer, modulus_primes: [Integer]) -> List<Integer> {
+  proved require whole.are_prime(modulus_primes)
+  claim every base in result { base.value() >= 2 }
+
   is_decimal = whole.divides(whole.of(10), modulus)
   primes.powers(modulus_primes).map(power => if is_decimal and power.prime == whole.of(5) {
     whole.of(10)

@@ -97,6 +97,40 @@ test "weak low digits are listed once for the jobs that share them" with scenari
   })
 }
 
+// From 0, x -> (6 x + 1) mod 1000 gives 1 7 43 259 555 331 987 923.
+test "low digits have lead-ins of their own" with scenarios {
+  with_tool(() => {
+    expect section("WEAK", "-a 6 -c 1 -m 1000 0") == """
+      WEAK LOW DIGITS
+      For job 1:
+        last              lead-in  period
+        1 bit                   1       1  STUCK
+        2 bits                  2       1  STUCK
+        3 bits                  3       1  STUCK
+        1 decimal digit         1       5
+        2 decimal digits        2      25
+      """
+  })
+}
+
+// With a full period, the last k bits repeat after 2^k steps.
+test "beyond four digits, the count doubles" with scenarios {
+  with_tool(() => {
+    expect section("WEAK", "-a 0x5DEECE66D -c 11 -m 2^48 0") == """
+      WEAK LOW DIGITS
+      For job 1:
+        last     lead-in         period
+        1 bit          0              2
+        2 bits         0              4
+        3 bits         0              8
+        4 bits         0             16
+        8 bits         0            256
+        16 bits        0         65,536
+        32 bits        0  4,294,967,296
+      """
+  })
+}
+
 test "RANDU's planes are flagged" with scenarios {
   with_tool(() => {
     expect section("PLANES", "-a 65539 -m 2^31 1") == """
