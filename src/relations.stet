@@ -27,6 +27,11 @@ pub type Relation {
     }
   }
 
+  // It says something. If each coefficient were a multiple of the modulus, any outputs would fit.
+  claim any coefficient in @coefficients {
+    coefficient.value().floor_mod(@generator.modulus.value()) != 0
+  }
+
 spec fn weighted_sum(generator: Generator, seed: Int, coefficients: [Integer], start: Int) -> Int {
   last = coefficients.last() else return 0
   earlier = coefficients[..coefficients.size - 1]
@@ -37,8 +42,13 @@ spec fn weighted_sum(generator: Generator, seed: Int, coefficients: [Integer], s
 // Returns the relation that has these coefficients, if there is one. Each weighted sum decides the
 // next, so if the first two leave the same remainder, they all do.
 fn confirm(generator: Generator, seed: Integer, coefficients: [Integer]) -> Relation? {
-  claim if result is some(relation) { relation.generator == generator and relation.seed == seed }
+  claim if result is some(relation) {
+    relation.generator == generator
+      and relation.seed == seed
+      and relation.coefficients == coefficients
+  }
 
+  if coefficients.all(coefficient => whole.divides(generator.modulus, coefficient)) { return none }
   var first = whole.of(0), second = whole.of(0), value = seed
   for done, coefficient in coefficients {
     invariant value.value() == generator.after(seed.value(), done)
@@ -58,6 +68,11 @@ fn confirm(generator: Generator, seed: Integer, coefficients: [Integer]) -> Rela
 
 // Remembers its reductions, since most seeds of a generator share one.
 pub type Finder { known: Map<(Integer, Integer), List<Vector>> = Map() }
+  claim every _, vectors in @known { has_each_size(vectors) }
+
+spec fn has_each_size(vectors: [Vector]) -> Bool {
+  vectors.size == max_outputs - 1 and every index, vector in vectors { vector.size == index + 2 }
+}
 
 pub fn Finder.new() -> Finder { Finder {} }
 
@@ -66,6 +81,10 @@ pub fn Finder.find(edit self, cycle: Cycle) -> List<Relation> {
   claim every relation in result {
     relation.generator == cycle.generator and relation.seed == cycle.seed
   }
+
+  // There's one for each number of outputs from 2 to 8.
+  claim result.size == 7
+  claim every index, relation in result { relation.coefficients.size == index + 2 }
 
   // The weighted sum changes by h[0] + h[1] a + h[2] a^2 + ... times a step of the sequence. That
   // has to be a multiple of the modulus, and the steps supply part of it.
@@ -78,9 +97,7 @@ pub fn Finder.find(edit self, cycle: Cycle) -> List<Relation> {
 
   var found = List<Relation>()
   for vector in vectors {
-    found.push(
-      confirm(generator, cycle.seed, vector) else panic("the lattice holds only relations")
-    )
+    found.push(confirm(generator, cycle.seed, vector) else panic("a shortest vector is a relation"))
   }
 
   found
@@ -88,6 +105,8 @@ pub fn Finder.find(edit self, cycle: Cycle) -> List<Relation> {
 
 // For each size, a shortest h for which h[0] + h[1] a + h[2] a^2 + ... is a multiple of `modulus`.
 fn shortest_vectors(multiplier: Integer, modulus: Integer) -> List<Vector> {
+  claim has_each_size(result)
+
   var dual = Lattice.new(), vectors = List<Vector>(), power = whole.of(1)
   dual.grow([modulus])
   for size in 2..=max_outputs {

@@ -81,3 +81,9 @@ test "coefficients that aren't a relation are refused" {
   expect confirm(written("65539", "0", "2^31"), number("1"), [9, -6, 2].map(n => whole.of(n)))
     is none
 }
+
+test "so are those that any outputs would fit" {
+  coefficients: List<Text> = each([], ["0", "0"], ["2^31", "0-2^32"])
+  expect confirm(written("65539", "0", "2^31"), number("1"), coefficients.map(n => number(n)))
+    is none
+}
