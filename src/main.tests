@@ -41,6 +41,24 @@ fn section(heading: Str, arguments: Str) -> Text {
   (found else panic("the report has that section")).trim_end()
 }
 
+// 16807 * 1700123165 + 12345 leaves 1700123165 again, and the other seeds share one cycle.
+test "the overview gives the longest and the shortest cycle, each with its seed" with scenarios {
+  with_tool(() => {
+    expect section("Generator", "-a 16807 -c 12345 -m 2^31-1 7") == """
+      Generator: x -> (16807 x + 12345) mod 2147483647
+      Modulus: 2147483647, a prime
+      Longest cycle: 2,147,483,646, as from seed 0
+      Shortest cycle: 1, as from seed 1700123165
+      """
+  })
+}
+
+test "with no seeds, one that has the longest cycle is audited" with scenarios {
+  with_tool(() => {
+    expect section("CYCLES", "-a 65539 -m 2^31").ends_with("best seed     1        0  536,870,912")
+  })
+}
+
 test "constants and seeds above the modulus count as their remainders" with scenarios {
   with_tool(() => {
     expect run_command("report -a 69069 -c 65537 -m 2^16")
@@ -68,6 +86,15 @@ test "short cycles are flagged" with scenarios {
       job 3       0        0            1  SHORT: 1/536,870,912 of the longest cycle; REPEATS after draw 1
       """
     expect section("CYCLES", "-a 2 -m 2^31-1").ends_with("31  SHORT: under 1% of the modulus")
+  })
+}
+
+// Every seed has the same period here, so only the modulus can make it short.
+test "a cycle is short below 1% of the modulus, and not at it" with scenarios {
+  with_tool(() => {
+    expect section("CYCLES", "-a 1 -c 100 -m 700 0").ends_with("0       7")
+    expect section("CYCLES", "-a 1 -c 101 -m 707 0").ends_with("7  SHORT: under 1% of the modulus")
+    expect section("CYCLES", "-a 1 -m 101 0").ends_with("1  SHORT: under 1% of the modulus")
   })
 }
 
@@ -145,6 +172,14 @@ test "RANDU's planes are flagged" with scenarios {
               7          17      1/10.7  0.036  POOR  9 x[n] + 3 x[n+1] - 5 x[n+2] + x[n+3] = 0
               8          17      1/10.7  0.342        9 x[n] + 3 x[n+1] - 5 x[n+2] + x[n+3] = 0
       """
+  })
+}
+
+// The relation's squared length is 5, so its merit is 5 pi / M: 0.10005 and then 0.09942.
+test "a merit is poor just below 0.1, and not just above" with scenarios {
+  with_tool(() => {
+    expect section("PLANES", "-a 2 -c 1 -m 157 0").contains("0.100    2 x[n] - x[n+1] = 156")
+    expect section("PLANES", "-a 2 -c 1 -m 158 0").contains("0.099  POOR  2 x[n] - x[n+1] = 157")
   })
 }
 
