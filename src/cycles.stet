@@ -19,6 +19,42 @@ pub type Cycle {
   claim periods.is_exact(@generator, @seed.value(), @lead_in, @period.value())
   claim @generator.holds(@seed.value()), whole.are_prime(@period_primes)
 
+// What a job draws. Its first draw is the value after the seed.
+pub spec fn Cycle.draw(self, number: Int) -> Int { @generator.after(@seed.value(), number) }
+
+// How many draws are all different. A seed in the lead-in is never drawn.
+pub fn Cycle.fresh_draws(self) -> Integer {
+  // No draw repeats up to there, and the very next one does.
+  claim every later in 1..=result.value() {
+    every earlier in 1..later { @draw(earlier) != @draw(later) }
+  }
+
+  claim any earlier in 1..=result.value() { @draw(earlier) == @draw(result.value() + 1) }
+
+  proof periods.repeats_only_by_periods(
+    @generator,
+    @seed.value(),
+    @lead_in,
+    @period.value(),
+    max(@lead_in, 1),
+    @period.value(),
+  )
+  prove every later in 1..@period.value() + max(@lead_in, 1) {
+    every earlier in 1..later { @draw(earlier) != @draw(later) }
+  } by {
+    periods.repeats_only_by_periods(
+      @generator,
+      @seed.value(),
+      @lead_in,
+      @period.value(),
+      earlier,
+      later - earlier,
+    )
+  }
+
+  @period.add_int(max(@lead_in - 1, 0))
+}
+
 // A generator with its factoring done, which is the slow part and is the same for every seed.
 pub type Factored {
   pub readonly generator: Generator,

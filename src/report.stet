@@ -3,7 +3,7 @@ import big { Integer }
 import unicode
 import ./cycles { Cycle, Factored }
 import ./digits
-import ./extremes
+import ./extremes { is_longest }
 import ./generator { Generator }
 import ./numbers { with_commas }
 import ./primes
@@ -14,21 +14,19 @@ const passing_merit = 0.1  // This is Knuth's pass mark.
 
 pub data Job { name: Text, seed: Integer }
 
-data TracedJob { name: Text, seed: Integer, cycle: Cycle }
+type TracedJob { name: Text, seed: Integer, cycle: Cycle }
+  // The cycle is that of the seed that's shown beside it.
+  claim @cycle.seed.value() == @seed.value().floor_mod(@cycle.generator.modulus.value())
 
 // With no jobs, it audits a seed that has the longest cycle.
 pub fn text(generator: Generator, jobs: [Job], draws: Integer?) -> Text {
+  claim before overview(factored, longest) {
+    factored.generator == generator and longest.generator == generator and is_longest(longest)
+  }
+
   factored = Factored.new(generator)
   longest = extremes.longest(factored)
-  var traced = List<TracedJob>()
-  for job in jobs {
-    traced.push(TracedJob { name: job.name, seed: job.seed, cycle: factored.cycle(job.seed) })
-  }
-
-  if jobs.is_empty() {
-    traced.push(TracedJob { name: "best seed", seed: longest.seed, cycle: longest })
-  }
-
+  traced = trace_jobs(factored, jobs, longest)
   sections = [
     overview(factored, longest),
     cycles_section(traced, longest, draws),
@@ -36,6 +34,25 @@ pub fn text(generator: Generator, jobs: [Job], draws: Integer?) -> Text {
     planes_section(traced, generator.modulus),
   ]
   sections.join("\n")
+}
+
+fn trace_jobs(factored: Factored, jobs: [Job], longest: Cycle) -> List<TracedJob> {
+  proved require longest.generator == factored.generator, is_longest(longest)
+
+  // No job is left out, or is given another's seed.
+  claim result.size == max(jobs.size, 1)
+  claim every index, job in jobs {
+    result[index].name == job.name and result[index].seed == job.seed
+  }
+
+  claim every job in result { job.cycle.generator == factored.generator }
+  claim if jobs.is_empty() { is_longest(result[0].cycle) }
+
+  if jobs.is_empty() {
+    return [TracedJob { name: "best seed", seed: longest.seed, cycle: longest }]
+  }
+
+  jobs.map(job => TracedJob { name: job.name, seed: job.seed, cycle: factored.cycle(job.seed) })
 }
 
 fn overview(factored: Factored, longest: Cycle) -> Text {
@@ -57,8 +74,8 @@ fn cycles_section(jobs: [TracedJob], longest: Cycle, draws: Integer?) -> Text {
     cycle = job.cycle
     var warnings = List<Text>()
     if shortness(cycle, longest) is some(reason) { warnings.push("SHORT: {reason}") }
-    if draws is some(count) and whole.is_less(fresh_draws(cycle), count) {
-      warnings.push("REPEATS after draw {with_commas(fresh_draws(cycle))}")
+    if draws is some(count) and whole.is_less(cycle.fresh_draws(), count) {
+      warnings.push("REPEATS after draw {with_commas(cycle.fresh_draws())}")
     }
 
     rows.push([
@@ -85,10 +102,6 @@ fn shortness(cycle: Cycle, longest: Cycle) -> Text? {
 
   none
 }
-
-// How many draws are all different. The first draw is the value after the seed, so a seed in the
-// lead-in is never drawn.
-fn fresh_draws(cycle: Cycle) -> Integer { cycle.period.add_int(max(cycle.lead_in - 1, 0)) }
 
 fn digits_section(jobs: [TracedJob], factored: Factored) -> Text {
   findings = jobs.map(job => digits_table(digits.weaknesses(job.cycle, factored.modulus_primes)))
