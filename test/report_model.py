@@ -1,0 +1,181 @@
+#!/usr/bin/env python3
+"""Checks every line of a report for several jobs against a plain model.
+
+The model is written from README.md. It runs through each sequence, and uses no number theory.
+"""
+import math
+import os
+import random
+import re
+import subprocess
+
+
+def run(generator, seed, count):
+    a, c, m = generator
+    values = [seed % m]
+    while len(values) < count:
+        values.append((a * values[-1] + c) % m)
+    return values
+
+
+def course(values):
+    """Returns the lead-in and the period. Each value has to decide the next."""
+    seen = {}
+    for position, value in enumerate(values):
+        if value in seen:
+            return seen[value], position - seen[value]
+        seen[value] = position
+
+
+def exponents(number):
+    found = {}
+    for divisor in range(2, number + 1):
+        while number % divisor == 0:
+            found[divisor] = found.get(divisor, 0) + 1
+            number //= divisor
+    return found
+
+
+def squeezed(lines):
+    """The widths of the columns are left to the tests in src/."""
+    return [" ".join(line.split()) for line in lines]
+
+
+def check_overview(lines, generator, periods):
+    a, c, m = generator
+    factors = " * ".join(f"{p}^{e}" if e > 1 else f"{p}" for p, e in exponents(m).items())
+    assert lines[:2] == [
+        f"Generator: x -> ({a} x + {c}) mod {m}",
+        f"Modulus: {factors}" + (", a prime" if exponents(m) == {m: 1} else ""),
+    ]
+    assert len(lines) == 4
+    for line, word, period in zip(lines[2:], ["Longest", "Shortest"], [max(periods), min(periods)]):
+        seed = int(line.split()[-1])
+        assert line == f"{word} cycle: {period:,}, as from seed {seed}" and periods[seed] == period
+
+
+def cycle_row(name, seed, values, modulus, longest, draws):
+    lead_in, period = course(values)
+    fresh = len(set(values[1:]))
+    warnings = []
+    if period < longest:
+        warnings.append(f"SHORT: 1/{longest // period:,} of the longest cycle")
+    elif period * 100 < modulus:
+        warnings.append("SHORT: under 1% of the modulus")
+    if draws > fresh:
+        warnings.append(f"REPEATS after draw {fresh:,}")
+    return f"{name} {seed} {lead_in} {period:,} {'; '.join(warnings)}".strip()
+
+
+def digit_rows(values, modulus, bases):
+    rows = []
+    for base in bases:
+        for count in [1, 2, 3, 4, 8, 16]:
+            if modulus % base**count != 0:
+                break
+            lead_in, period = course([value % base**count for value in values])
+            if period < course(values)[1]:
+                unit = {2: "bit{}", 10: "decimal digit{}"}.get(base, f"digit{{}} in base {base}")
+                name = f"{count} {unit.format('s' if count > 1 else '')}"
+                rows.append(f"{name} {lead_in} {period:,}" + (" STUCK" if period == 1 else ""))
+    return rows
+
+
+def check_digits(lines, values, modulus):
+    bases = [10 if p == 5 and modulus % 2 == 0 else p for p in exponents(modulus)]
+    rows = digit_rows(values, modulus, bases)
+    none = "none repeat sooner than the whole value, in bases that divide the modulus"
+    assert lines == (["last lead-in period"] + rows if rows else [none])
+
+
+def vectors_below(size, limit):
+    """Yields every vector of this size whose squared length is below the limit."""
+    if size == 0:
+        yield ()
+        return
+    reach = math.isqrt(limit - 1)
+    for entry in range(-reach, reach + 1):
+        for rest in vectors_below(size - 1, limit - entry * entry):
+            yield (entry, *rest)
+
+
+def remainders(weights, values, modulus):
+    for n in range(modulus):
+        yield sum(weight * values[n + at] for at, weight in enumerate(weights)) % modulus
+
+
+def check_planes(lines, values, modulus):
+    assert lines[0] == "outputs max planes gap merit relation" and len(lines) == 8
+    for size, line in enumerate(lines[1:], 2):
+        relation, remainder = re.search(r"\.\d{3} (?:POOR )?(.*) = (\d+)$", line).groups()
+        weights = [0] * size
+        for sign, weight, offset in re.findall(r"(-?) ?(\d*) ?x\[n\+?(\d*)\]", relation):
+            weights[int(offset or 0)] = int(sign + (weight or "1"))
+        assert any(weight % modulus for weight in weights)
+        assert set(remainders(weights, values, modulus)) == {int(remainder)}
+
+        squared = sum(weight * weight for weight in weights)
+        for shorter in filter(any, vectors_below(size, squared)):
+            sums = remainders(shorter, values, modulus)
+            first = next(sums)
+            assert any(other != first for other in sums), shorter
+
+        lowest = sum(min(weight, 0) for weight in weights) * (modulus - 1)
+        highest = sum(max(weight, 0) for weight in weights) * (modulus - 1)
+        planes = sum(total % modulus == int(remainder) for total in range(lowest, highest + 1))
+        gap = math.isqrt(100 * squared) / 10
+        merit = (math.pi * squared) ** (size / 2) / math.gamma(size / 2 + 1) / modulus
+        shown = f"{math.floor(merit * 1000) / 1000:.3f}" + (" POOR" if merit < 0.1 else "")
+        assert line == f"{size} {planes:,} 1/{gap:,.1f} {shown} {relation} = {remainder}"
+
+
+def by_job(lines):
+    """Returns the lines below each "For a, b:", under each of its names."""
+    found = {}
+    for line in lines:
+        if heading := re.fullmatch(r"For (.*):", line):
+            below = []
+            for name in heading[1].split(", "):
+                assert name not in found
+                found[name] = below
+        else:
+            below.append(line)
+    return found
+
+
+def check_report(generator, seeds, draws):
+    a, c, m = generator
+    jobs = {f"task{index}": seed for index, seed in enumerate(seeds)}
+    words = ["report", "-a", a, "-c", c, "-m", m, "-n", draws]
+    words += [f"{name}={seed}" for name, seed in jobs.items()]
+    report = subprocess.check_output([os.environ["PROGRAM"], *map(str, words)], text=True)
+    try:
+        overview, cycles, digits, planes = [
+            squeezed(section.splitlines()) for section in report.split("\n\n")
+        ]
+        periods = [course(run(generator, seed, m + 1))[1] for seed in range(m)]
+        check_overview(overview, generator, periods)
+
+        values = {name: run(generator, seed, m + 8) for name, seed in jobs.items()}
+        assert cycles == ["CYCLES", "job seed lead-in period"] + [
+            cycle_row(name, jobs[name], values[name], m, max(periods), draws) for name in jobs
+        ]
+
+        assert digits[0] == "WEAK LOW DIGITS" and by_job(digits[1:]).keys() == jobs.keys()
+        assert f" mod {m} " in planes[0] and by_job(planes[1:]).keys() == jobs.keys()
+        for name in jobs:
+            check_digits(by_job(digits[1:])[name], values[name], m)
+            check_planes(by_job(planes[1:])[name], values[name], m)
+    except AssertionError:
+        print(*words, "\n" + report)
+        raise
+
+
+rng = random.Random(2)
+for _ in range(300):
+    m = rng.choice([rng.randrange(2, 30), rng.randrange(2, 400), 135, 200, 256, 360])
+    generator = (rng.randrange(m), rng.choice([0, rng.randrange(m)]), m)
+    # The seeds are unsorted, may be equal, and may be above the modulus.
+    seeds = [rng.choice([0, rng.randrange(m), rng.randrange(3 * m)]) for _ in range(3)]
+    fresh = len(set(run(generator, seeds[0], m + 1)[1:]))
+    check_report(generator, seeds, fresh + rng.randrange(2))
