@@ -1,5 +1,6 @@
 #!/usr/bin/env python3
 """Checks what the built program prints, by running the generators that it describes."""
+import math
 import os
 import random
 import re
@@ -43,13 +44,32 @@ def check_relations(report, generator, seed, count):
         assert len(sums) <= int(planes.replace(",", "")), report
 
 
+def spacing(period, jobs, draws):
+    """The rule in NOTES.md."""
+    share = period // jobs
+    start = max(draws, int(share * (math.sqrt(5) - 1) / 2))
+    return next((gap for gap in range(start, share + 1) if math.gcd(gap, period) == 1), draws)
+
+
 def check_stretches(generator, seed, jobs, period):
+    """With no seed, the period is the longest that any seed has."""
+    request = ["space", "-j", jobs] + ([] if seed is None else ["-s", seed])
     draws = period // jobs
-    refusal = audit(generator, "space", "-s", seed, "-j", jobs, "-n", draws + 1)
+    refusal = audit(generator, *request, "-n", draws + 1)
     assert (refusal.returncode, refusal.stdout) == (1, ""), refusal
+    advice = f"The most that --draws can be is {draws}" if draws else "more jobs than values"
+    assert f"needs {jobs * (draws + 1):,} values" in refusal.stderr, refusal
+    assert f"has only {period:,}. " in refusal.stderr, refusal
+    assert refusal.stderr.endswith(advice + "\n"), refusal
     for asked in {draws, draws // 3} - {0}:
-        plan = audit(generator, "space", "-s", seed, "-j", jobs, "-n", asked).stdout
+        granted = audit(generator, *request, "-n", asked)
+        assert (granted.returncode, granted.stderr) == (0, ""), granted
+        plan = granted.stdout
+        named = int(re.search(rf"^Cycle: {period:,}, from seed (\d+)$", plan, re.M)[1])
+        assert seed in (None, named) and walk(generator, named)[1] == period, plan
+        assert f"asked for each job: {asked:,}\n" in plan, plan
         safe = int(re.search(r"safe for each job: (.*)", plan)[1].replace(",", ""))
+        assert safe == spacing(period, jobs, asked), plan
         rows = re.findall(r"^ *(\d+)  (\d+)$", plan, re.M)
         assert safe >= asked and [int(job) for job, _ in rows] == list(range(1, jobs + 1)), plan
         drawn = {value for _, start in rows for value in values(generator, int(start), safe + 1)[1:]}
@@ -66,6 +86,12 @@ for _ in range(300):
     assert re.search(rf"^job 1 +{seed} +{lead_in} +{period:,}( |$)", report, re.M), report
     check_relations(report, generator, seed, lead_in + period)
     check_stretches(generator, seed, rng.randrange(1, 9), period)
+
+for _ in range(200):
+    m = rng.choice([rng.randrange(2, 200), 64, 180])
+    generator = (rng.randrange(m), rng.choice([0, rng.randrange(m)]), m)
+    longest = max(walk(generator, seed)[1] for seed in range(m))
+    check_stretches(generator, None, rng.randrange(1, 5), longest)
 
 # These are too long to run through, so only their first outputs are tried.
 for m in [2**31 - 1, 2**48, 10**20, 2**64 - 59, 2**128]:
