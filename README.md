@@ -39,7 +39,7 @@ A number may be written as `65539`, `0x5DEECE66D` or `2^31-1`.
   another seed has a longer one, or if it's under 1% of the modulus.
 - **Low digits** are listed if they repeat sooner than the whole value does. It tries the last 1, 2,
   3, 4, 8, 16, ... digits in each prime base that divides the modulus, with ten in place of five for
-  an even modulus.
+  an even modulus. If that finds nothing, it tries five too.
 - Each **relation** is a shortest one among 2 to 8 consecutive outputs. The gap is the distance
   between its planes, as a part of the outputs' range. The merit is Knuth's figure for the spectral
   test: above 1 is good, and below 0.1 is POOR.

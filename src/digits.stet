@@ -49,25 +49,36 @@ pub proof fn digits_repeat_as_reported(weak: Weakness, position: Int, gap: Int) 
   )
 }
 
-// Tries the last 1, 2, 3, 4, 8, 16, ... digits, in each base that the modulus makes weak.
+// It's about this seed's sequence, and does repeat sooner than the whole value.
+pub spec fn Weakness.is_of(self, whole_value: Cycle) -> Bool {
+  @generator == whole_value.generator
+    and @seed == whole_value.seed
+    and @cycle.period.value() < whole_value.period.value()
+}
+
+// Tries each base that the modulus makes weak.
 pub fn weaknesses(cycle: Cycle, modulus_primes: [Integer]) -> List<Weakness> {
   proved require whole.are_prime(modulus_primes)
-
-  // Each is about this seed's sequence, and does repeat sooner than the whole value.
-  claim every weak in result {
-    weak.generator == cycle.generator
-      and weak.seed == cycle.seed
-      and weak.cycle.period.value() < cycle.period.value()
-  }
+  claim every weak in result { weak.is_of(cycle) }
 
   var found = List<Weakness>()
   for base in bases(cycle.generator.modulus, modulus_primes) {
-    var count: Size = 1
-    while low_cycle(cycle, base.pow(count)) is some(low)
-        and whole.is_less(low.period, cycle.period) {
-      found.push(Weakness { generator: cycle.generator, seed: cycle.seed, base, count, cycle: low })
-      count = if count < 4 { count + 1 } else { count * 2 }
-    }
+    found.append(weaknesses_in(cycle, base))
+  }
+
+  // Ten hides a stuck digit in base five if the last bit alone has the whole period.
+  if found.is_empty() { weaknesses_in(cycle, whole.of(5)) } else { found }
+}
+
+// Tries the last 1, 2, 3, 4, 8, 16, ... digits.
+fn weaknesses_in(cycle: Cycle, base: Integer) -> List<Weakness> {
+  proved require base.value() >= 2
+  claim every weak in result { weak.is_of(cycle) }
+
+  var found = List<Weakness>(), count: Size = 1
+  while low_cycle(cycle, base.pow(count)) is some(low) and whole.is_less(low.period, cycle.period) {
+    found.push(Weakness { generator: cycle.generator, seed: cycle.seed, base, count, cycle: low })
+    count = if count < 4 { count + 1 } else { count * 2 }
   }
 
   found

@@ -140,6 +140,13 @@ test "low digits have lead-ins of their own" with scenarios {
   })
 }
 
+// This goes 0 5 0 5, so the last bit and the last decimal digit both have the whole period.
+test "a stuck digit in base five isn't hidden by base ten" with scenarios {
+  with_tool(() => {
+    expect section("WEAK", "-a 1 -c 5 -m 10 0").ends_with("in base 5        0       1  STUCK")
+  })
+}
+
 // With a full period, the last k bits repeat after 2^k steps.
 test "beyond four digits, the count doubles" with scenarios {
   with_tool(() => {

@@ -83,7 +83,7 @@ def digit_rows(values, modulus, bases):
 
 def check_digits(lines, values, modulus):
     bases = [10 if p == 5 and modulus % 2 == 0 else p for p in exponents(modulus)]
-    rows = digit_rows(values, modulus, bases)
+    rows = digit_rows(values, modulus, bases) or digit_rows(values, modulus, [5])
     none = "none repeat sooner than the whole value, in bases that divide the modulus"
     assert lines == (["last lead-in period"] + rows if rows else [none])
 
