@@ -42,10 +42,10 @@ pub fn proper_divisor(composite: Integer) -> Integer {
 
 // Pollard's rho method in Brent's form. It walks x -> x^2 + offset until the walk repeats modulo
 // some factor, and returns a divisor above 1. With bad luck that's the number itself.
-fn rho(composite: Integer, offset: Int) -> Integer {
+fn rho(composite: Integer, offset: Int, notice_at: Int = steps_before_notice) -> Integer {
   var runner = whole.of(2), round_size = 1
   loop {
-    if round_size == steps_before_notice {
+    if round_size == notice_at {
       Log.line("lcg-audit: still factoring {composite.decimal()}, which may take very long")
     }
 

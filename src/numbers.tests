@@ -9,6 +9,30 @@ test "reads the ways that constants are usually written" {
   expect parsed("1-2-3") == "-4"
 }
 
+type Exponent = Int where 0 <= it <= 7
+type Term = decimal(u32) | hex(u32) | power(u8, Exponent)
+type Terms = List<(Bool, Term)> where it.size <= 6
+
+// The term as an operator would write it, and its value.
+fn Term.written(self) -> (Text, Int) {
+  match self {
+    :decimal(number) => ("{number}", Int(number))
+    :hex(number) => ("0x{number.hex(1)}", Int(number))
+    :power(base, exponent) => ("{base}^{exponent}", Int(base).pow(exponent))
+  }
+}
+
+test "any sum of terms has the value that it was written for" (first: Term, rest: Terms) {
+  var text = first.written().0, total = first.written().1
+  for (is_added, term) in rest {
+    (digits, value) = term.written()
+    text.add(if is_added { "+{digits}" } else { "-{digits}" })
+    total += if is_added { value } else { -value }
+  }
+
+  expect parsed(text) == "{total}" and parsed(text.upper_ascii()) == "{total}"
+}
+
 test "refuses anything else" {
   expect parse(each("", "-1", "1+", "1.5", "1,000", "2^", "^2", "2^3^4", "2^-1", "0x", "é")) is none
 }
@@ -16,6 +40,8 @@ test "refuses anything else" {
 test "refuses a term of more than 5,000 digits, without working it out" {
   expect parse("10^4999") is not none
   expect parse(each("10^5000", "2^99999999999999", "2^99999999999999999999999")) is none
+  expect parse("2^16609") is not none and parse("2^16610") is none
+  expect parse("9".repeat(5000)) is not none and parse("9".repeat(5001)) is none
   expect parsed("1^99999999999999") == "1"
 }
 
