@@ -8,11 +8,13 @@
   README.md gives the thresholds that were chosen.
 
 ## Rules that must always hold
-1. The period that I'm given is the smallest true one, and the lead-in is counted separately.
+1. The period that I'm given is the smallest true one, and the lead-in is counted separately. The
+   same goes for my low digits.
 2. The factors that I'm given are primes, and multiply to my modulus.
 3. A relation among consecutive outputs holds exactly, for my whole sequence.
 4. Jobs that use the suggested seeds never draw the same value.
-5. A request that's too large for the cycle is refused, and one that fits is granted.
+5. A request that's too large for the cycle is refused, and one that fits is granted. If I name no
+   seed, it's granted if it fits any of the generator's cycles.
 6. I get my answer without waiting for the generator to run through its sequence.
 
 ## Other rules that a user would notice

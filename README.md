@@ -62,29 +62,46 @@ It shares out the longest cycle, or the one that `--seed` leads to. Every job ha
 new seed. Separate stretches of a poor generator are still poor, and aren't independent.
 
 The exit code is 0 for an answer, whatever it says, 1 for a request that's too large for the cycle,
-2 for bad input, and 3 if the output couldn't be written.
+2 for bad input, and 3 if the output couldn't be written. It's 141 if the reader stops early, as
+`head` does.
 
 ## How long it takes
 A modulus of up to 64 bits takes a small part of a second, and 2^4096 takes about a second. Beyond
 64 bits, the time depends on factoring the modulus, and p - 1 for each prime p that turns up. Two
 prime factors of 17 digits or more in one of those take a minute, and each two further digits take
-ten times as long. It then says on standard error that it's still factoring, and keeps going.
+ten times as long. It then says on standard error that it's still factoring, and keeps going. A
+modulus with hundreds of different primes takes seconds, however small they are.
 
 ## What's proved, and what's only tested
 These are proved for numbers of any size:
-- The modulus's factors are primes, and multiply to it.
-- A seed's values are all different up to its lead-in plus its period, and the next repeats the
-  first one after the lead-in. So the period is the smallest true one. The same holds for the lead-in
-  and the period of low digits.
-- A relation holds at every place in the seed's sequence, including the lead-in.
+- The generator that's audited has the constants that were read, each in its own place.
+- The modulus's factors are primes, and multiply to it. Each is listed once, with its true exponent.
+- Each job gets the cycle of its own seed. A value of the lead-in never comes back, and any other
+  comes back after each whole period and at no other time. So the period is the smallest true one.
+- The number of draws that a job gets before it repeats is exact.
+- No seed has a longer period than the longest cycle's.
+- For the low digits that are listed, the lead-in and the period are exactly those of that many last
+  digits, in that base, of the seed's real outputs. That period is shorter than the whole value's.
+- A seed gets one relation for each number of outputs from 2 to 8. Each holds at every place in the
+  seed's sequence, including the lead-in, and has a coefficient that isn't a multiple of the modulus.
 - Jobs that start from the suggested seeds never draw a value twice, within the safe number of
   draws, which is at least the number asked for.
-- A request is refused exactly when jobs times draws is more than the period.
+- A request is refused exactly when jobs times draws is more than the period. That's the period of
+  `--seed`, or with no seed, the longest one.
+- The exit code isn't 0 if writing the answer failed.
 
-Primes, periods and relations are found by unproved searches, and checked on every call. It's those
-checks that are proved, so a faulty search could crash or never end, but not give a wrong answer.
+Primes, periods, relations and the seed with the longest cycle are found by unproved searches, and
+checked on every call. It's those checks that are proved, so a faulty search could crash or never
+end, but not give a wrong answer.
 
-These are only tested, against brute force on small generators and published figures on large ones:
-that the searches succeed, and quickly; that a relation is the shortest and isn't trivial; the
-planes, gaps and merits; the longest and shortest cycles; which digits are listed; the warnings; and
-reading the command line and printing the results.
+The proofs start from the numbers as they were read, and stop at the findings, before those are put
+into words. These are only tested:
+- reading the command line, and what number a text such as `2^31-1` stands for
+- printing each finding, under the right job, and the other exit codes
+- that the searches succeed, and quickly
+- the shortest cycle, and which low digits are listed
+- that a relation is the shortest, and its planes, gap and merit
+- when SHORT, REPEATS, STUCK and POOR are shown, and how the spacing is chosen
+
+For small generators, the scripts in test/ check what the built program prints by running through
+the sequences. Large ones are tested against published figures.
