@@ -83,7 +83,8 @@ These are proved for numbers of any size:
 - For the low digits that are listed, the lead-in and the period are exactly those of that many last
   digits, in that base, of the seed's real outputs. That period is shorter than the whole value's.
 - A seed gets one relation for each number of outputs from 2 to 8. Each holds at every place in the
-  seed's sequence, including the lead-in, and has a coefficient that isn't a multiple of the modulus.
+  seed's sequence, including the lead-in, and has a coefficient that isn't a multiple of the
+  modulus.
 - Jobs that start from the suggested seeds never draw a value twice, within the safe number of
   draws, which is at least the number asked for.
 - A request is refused exactly when jobs times draws is more than the period. That's the period of

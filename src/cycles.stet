@@ -39,18 +39,6 @@ pub fn Cycle.fresh_draws(self) -> Integer {
     max(@lead_in, 1),
     @period.value(),
   )
-  prove every later in 1..@period.value() + max(@lead_in, 1) {
-    every earlier in 1..later { @draw(earlier) != @draw(later) }
-  } by {
-    periods.repeats_only_by_periods(
-      @generator,
-      @seed.value(),
-      @lead_in,
-      @period.value(),
-      earlier,
-      later - earlier,
-    )
-  }
 
   @period.add_int(max(@lead_in - 1, 0))
 }

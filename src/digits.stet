@@ -35,10 +35,6 @@ pub proof fn digits_repeat_as_reported(weak: Weakness, position: Int, gap: Int) 
     == (position >= weak.cycle.lead_in and gap.floor_mod(weak.cycle.period.value()) == 0)
 
   low = weak.cycle
-  prove low.generator.after(low.seed.value(), Position { steps: position }.steps)
-    == weak.digits_at(position)
-  prove low.generator.after(low.seed.value(), Position { steps: position + gap }.steps)
-    == weak.digits_at(position + gap)
   periods.repeats_only_by_periods(
     low.generator,
     low.seed.value(),

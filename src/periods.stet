@@ -35,7 +35,6 @@ pub proof fn repeats_only_by_periods(
 
   is_in_first_lap(generator, seed, lead_in, period, position)
   is_in_first_lap(generator, seed, lead_in, period, position + gap)
-  whole.same_remainder(position - lead_in, gap, period)
 }
 
 // Returns true if `start` comes back after the product of `primes` steps, and no sooner. A shorter

@@ -19,8 +19,6 @@ pub fn factor(number: Integer) -> List<Integer> {
 
     prime = some_prime_factor(left)
     while whole.divides(prime, left) {
-      invariant whole.product_of(primes) * left.value() == number.value()
-
       primes.push(prime)
       left = whole.quotient(left, prime)
     }

@@ -21,8 +21,6 @@ proof fn moves_in_proportion(generator: Generator, leader: Int, seed: Int, scale
     (a, c) = (generator.multiplier.value(), generator.increment.value())
     led = generator.after(leader, steps - 1)
     followed = seed + scale * (led - leader)
-    whole.reduce_factor(a, followed, c, modulus)
-    whole.reduce_factor(scale, a * led + c, seed - scale * leader, modulus)
     whole.same_remainder(
       a * followed + c,
       scale * first_step(generator, leader) - first_step(generator, seed),
@@ -46,9 +44,11 @@ proof fn every_seed_follows(cycle: Cycle, times: Int) {
     generator.after(seed, lap_end) == generator.after(seed, cycle.lead_in)
   } by {
     scale = 1 + times * (seed - leader)
-    whole.reduce_factor(seed - leader, excess, 0, modulus)
+
+    // This seed's first step is `scale` times the leader's, apart from a multiple of the modulus.
     prove scale * first_step(generator, leader) - first_step(generator, seed)
       == (seed - leader) * excess
+
     moves_in_proportion(generator, leader, seed, scale, cycle.lead_in)
     moves_in_proportion(generator, leader, seed, scale, lap_end)
   }

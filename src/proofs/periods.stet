@@ -85,6 +85,5 @@ proof fn is_in_first_lap(
     is_in_first_lap(generator, seed, lead_in, period, position - period)
     generator.steps_add(seed, lead_in + period, position - lead_in - period)
     generator.steps_add(seed, lead_in, position - lead_in - period)
-    whole.multiples_vanish(position - lead_in, -1, period)
   }
 }

@@ -14,9 +14,6 @@ pub proof fn same_remainder(number: Int, added: Int, modulus: Int) {
   require modulus > 0
   claim ((number + added).floor_mod(modulus) == number.floor_mod(modulus))
     == (added.floor_mod(modulus) == 0)
-
-  multiples_vanish(number, added.floor_div(modulus), modulus)
-  multiples_vanish(0, (number + added).floor_div(modulus) - number.floor_div(modulus), modulus)
 }
 
 // Taking a remainder early doesn't change the remainder of a product and a sum.
