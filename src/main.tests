@@ -182,6 +182,25 @@ test "RANDU's planes are flagged" with scenarios {
   })
 }
 
+// No relation that holds for the ten values of the lead-in is POOR.
+test "a lead-in doesn't hide the planes of the cycle" with scenarios {
+  with_tool(() => {
+    lines = section("PLANES", "-a 6225516706 -c 1 -m 10^10 0").lines().map(line => line.trim())
+    expect lines[3] == "2     106,110  1/87,624.4  2.412    21052 x[n] + 85058 x[n+1] = 85058"
+    expect lines[10..].join("\n") == """
+      After the lead-in, the gaps are wider:
+      outputs  max planes        gap  merit
+      2       1,955  1/1,417.4  0.000  POOR
+      3         208    1/158.1  0.001  POOR
+      4          60     1/33.7  0.000  POOR
+      5          45     1/22.0  0.002  POOR
+      6          20      1/9.3  0.000  POOR
+      7          20      1/9.3  0.003  POOR
+      8          17      1/6.7  0.001  POOR
+      """
+  })
+}
+
 // The relation's squared length is 5, so its merit is 5 pi / M: 0.10005 and then 0.09942.
 test "a merit is poor just below 0.1, and not just above" with scenarios {
   with_tool(() => {
