@@ -104,29 +104,62 @@ def remainders(weights, values, modulus):
         yield sum(weight * values[n + at] for at, weight in enumerate(weights)) % modulus
 
 
+def is_relation(weights, values, modulus):
+    sums = remainders(weights, values, modulus)
+    first = next(sums)
+    return all(other == first for other in sums)
+
+
+def length_squared(weights):
+    return sum(weight * weight for weight in weights)
+
+
+def shorter_relations(weights, values, modulus):
+    shorter = filter(any, vectors_below(len(weights), length_squared(weights)))
+    return [other for other in shorter if is_relation(other, values, modulus)]
+
+
+def measures(weights, values, modulus):
+    """A relation's outputs, planes, gap and merit."""
+    size, squared = len(weights), length_squared(weights)
+    remainder = next(remainders(weights, values, modulus))
+    lowest = sum(min(weight, 0) for weight in weights) * (modulus - 1)
+    highest = sum(max(weight, 0) for weight in weights) * (modulus - 1)
+    planes = sum(total % modulus == remainder for total in range(lowest, highest + 1))
+    gap = math.isqrt(100 * squared) / 10
+    merit = (math.pi * squared) ** (size / 2) / math.gamma(size / 2 + 1) / modulus
+    shown = f"{math.floor(merit * 1000) / 1000:.3f}" + (" POOR" if merit < 0.1 else "")
+    return f"{size} {planes:,} 1/{gap:,.1f} {shown}"
+
+
 def check_planes(lines, values, modulus):
-    assert lines[0] == "outputs max planes gap merit relation" and len(lines) == 8
-    for size, line in enumerate(lines[1:], 2):
+    assert lines[0] == "outputs max planes gap merit relation" and len(lines) >= 8
+    relations = []
+    for size, line in enumerate(lines[1:8], 2):
         relation, remainder = re.search(r"\.\d{3} (?:POOR )?(.*) = (\d+)$", line).groups()
         weights = [0] * size
         for sign, weight, offset in re.findall(r"(-?) ?(\d*) ?x\[n\+?(\d*)\]", relation):
             weights[int(offset or 0)] = int(sign + (weight or "1"))
         assert any(weight % modulus for weight in weights)
         assert set(remainders(weights, values, modulus)) == {int(remainder)}
+        assert not shorter_relations(weights, values, modulus)
+        assert line == f"{measures(weights, values, modulus)} {relation} = {remainder}"
+        relations.append(weights)
 
-        squared = sum(weight * weight for weight in weights)
-        for shorter in filter(any, vectors_below(size, squared)):
-            sums = remainders(shorter, values, modulus)
-            first = next(sums)
-            assert any(other != first for other in sums), shorter
+    check_wider_gaps(lines[8:], relations, values[course(values)[0]:], modulus)
 
-        lowest = sum(min(weight, 0) for weight in weights) * (modulus - 1)
-        highest = sum(max(weight, 0) for weight in weights) * (modulus - 1)
-        planes = sum(total % modulus == int(remainder) for total in range(lowest, highest + 1))
-        gap = math.isqrt(100 * squared) / 10
-        merit = (math.pi * squared) ** (size / 2) / math.gamma(size / 2 + 1) / modulus
-        shown = f"{math.floor(merit * 1000) / 1000:.3f}" + (" POOR" if merit < 0.1 else "")
-        assert line == f"{size} {planes:,} 1/{gap:,.1f} {shown} {relation} = {remainder}"
+
+def check_wider_gaps(lines, relations, on_cycle, modulus):
+    """A job that has left its lead-in is never on planes that are worse than the report shows."""
+    allowed = []
+    for weights in relations:
+        if shorter := shorter_relations(weights, on_cycle, modulus):
+            least = min(map(length_squared, shorter))
+            tied = [other for other in shorter if length_squared(other) == least]
+            allowed.append({measures(other, on_cycle, modulus) for other in tied})
+    heading = ["After the lead-in, the gaps are wider:", "outputs max planes gap merit"]
+    assert lines[:2] == (heading if allowed else []) and len(lines[2:]) == len(allowed), allowed
+    assert all(line in choices for line, choices in zip(lines[2:], allowed)), allowed
 
 
 def by_job(lines):
@@ -156,7 +189,7 @@ def check_report(generator, seeds, draws):
         periods = [course(run(generator, seed, m + 1))[1] for seed in range(m)]
         check_overview(overview, generator, periods)
 
-        values = {name: run(generator, seed, m + 8) for name, seed in jobs.items()}
+        values = {name: run(generator, seed, 2 * m + 8) for name, seed in jobs.items()}
         assert cycles == ["CYCLES", "job seed lead-in period"] + [
             cycle_row(name, jobs[name], values[name], m, max(periods), draws) for name in jobs
         ]
