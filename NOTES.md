@@ -27,8 +27,10 @@
   below 2.
 - Each term of a number has at most 5,000 digits, which is the big number library's limit for
   reading. It stops a slip such as 2^3100000000000 from using up the memory.
-- Relations belong to a seed, and have to hold in its lead-in too. So the cycle alone may have a
-  shorter one, and a generator with no increment may do worse than a table that's for all seeds.
+- Relations belong to a seed, so a generator with no increment may do worse than a table that's for
+  all seeds.
+- A relation that holds only after the lead-in is measured, but isn't written out. To see it, audit
+  a seed that's on the cycle, such as one that `space --seed` suggests.
 - Suggested seeds are on the cycle, and the lead-in's values don't count toward a request.
 - The spacing between suggested seeds is about 0.618 of an equal share, or the draws asked for if
   that's more. It's then raised until it has no factor in common with the period, if there's room.

@@ -43,6 +43,8 @@ A number may be written as `65539`, `0x5DEECE66D` or `2^31-1`.
 - Each **relation** is a shortest one among 2 to 8 consecutive outputs. The gap is the distance
   between its planes, as a part of the outputs' range. The merit is Knuth's figure for the spectral
   test: above 1 is good, and below 0.1 is POOR.
+- A relation has to hold in the lead-in too. If the cycle alone has **wider gaps**, a second table
+  measures those. Judge a long job by that one.
 
 ## Get seeds that don't overlap
 
@@ -101,7 +103,7 @@ into words. These are only tested:
 - printing each finding, under the right job, and the other exit codes
 - that the searches succeed, and quickly
 - the shortest cycle, and which low digits are listed
-- that a relation is the shortest, and its planes, gap and merit
+- that a relation is the shortest, its planes, gap and merit, and the wider gaps after a lead-in
 - when SHORT, REPEATS, STUCK and POOR are shown, and how the spacing is chosen
 
 For small generators, the scripts in test/ check what the built program prints by running through

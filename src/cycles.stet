@@ -43,6 +43,13 @@ pub fn Cycle.fresh_draws(self) -> Integer {
   @period.add_int(max(@lead_in - 1, 0))
 }
 
+// The rest of the sequence, with the first value of the cycle as its seed.
+pub fn Cycle.after_lead_in(self) -> Cycle {
+  claim result.generator == @generator and result.seed.value() == @draw(@lead_in)
+
+  find(@generator, @generator.jump(@seed, whole.of(@lead_in)), @period_primes)
+}
+
 // A generator with its factoring done, which is the slow part and is the same for every seed.
 pub type Factored {
   pub readonly generator: Generator,

@@ -133,25 +133,54 @@ fn digits_name(weak: digits.Weakness) -> Text {
 
 fn planes_section(jobs: [TracedJob], modulus: Integer) -> Text {
   var finder = relations.Finder.new(), findings = List<Text>()
-  for job in jobs { findings.push(planes_table(finder.find(job.cycle))) }
+  for job in jobs {
+    found = finder.find(job.cycle)
+    var finding = planes_table(found)
+    if job.cycle.lead_in > 0 {
+      finding.add(wider_gaps_table(found, finder.find(job.cycle.after_lead_in())))
+    }
+
+    findings.push(finding)
+  }
+
   "PLANES (each relation holds mod {modulus} for every n, where x[0] is the seed)\n"
     + by_finding(jobs, findings)
 }
 
 fn planes_table(found: [Relation]) -> Text {
-  var rows: List<List<Text>> = [["outputs", "max planes", "gap", "merit", "", "relation"]]
+  var rows: List<List<Text>> = [measure_names + ["relation"]]
   for relation in found {
-    rows.push([
-      "{relation.coefficients.size}",
-      with_commas(relation.planes()),
-      gap_text(relation.length_squared()),
-      merit_text(relation.merit()),
-      if relation.merit() < passing_merit { "POOR" } else { "" },
-      "{sum_text(relation.coefficients)} = {relation.remainder}",
-    ])
+    rows.push(measures(relation) + ["{sum_text(relation.coefficients)} = {relation.remainder}"])
   }
 
   unicode.format_table(rows, [:right, :right, :right, :right])
+}
+
+// A few values of lead-in can hide the planes that all later ones are on. This leaves out the
+// cycle's relations themselves, since each one that's reported has to hold for the whole sequence.
+fn wider_gaps_table(overall: [Relation], on_cycle: [Relation]) -> Text {
+  var rows: List<List<Text>> = [measure_names]
+  for index, relation in on_cycle {
+    if whole.is_less(relation.length_squared(), overall[index].length_squared()) {
+      rows.push(measures(relation))
+    }
+  }
+
+  if rows.size == 1 { return "" }
+  "After the lead-in, the gaps are wider:\n"
+    + unicode.format_table(rows, [:right, :right, :right, :right])
+}
+
+const measure_names: List<Text> = ["outputs", "max planes", "gap", "merit", ""]
+
+fn measures(relation: Relation) -> List<Text> {
+  [
+    "{relation.coefficients.size}",
+    with_commas(relation.planes()),
+    gap_text(relation.length_squared()),
+    merit_text(relation.merit()),
+    if relation.merit() < passing_merit { "POOR" } else { "" },
+  ]
 }
 
 // The distance between planes, as a part of the outputs' range, with its denominator cut to tenths.
