@@ -261,6 +261,13 @@ test "a request that's too large is refused, with no seeds printed" with scenari
   })
 }
 
+test "the number of jobs may be written as a power" with scenarios {
+  with_tool(() => {
+    granted = run_command("space -a 5 -c 1 -m 16 -j 2^2 -n 4")
+    expect granted.exit_code == 0 and granted.stdout.ends_with("  3  8\n  4  4\n")
+  })
+}
+
 test "a request's numbers are checked" with scenarios {
   with_tool(() => {
     expect run_command("space -a 5 -m 8 -j 0 -n 1").exit_code == 2
