@@ -69,6 +69,21 @@ test "constants and seeds above the modulus count as their remainders" with scen
   })
 }
 
+type Small = Int where 2 <= it <= 40
+
+// Each # is a place where the command line takes a number.
+test "a number means the same in every notation, wherever it's given" (number: Small)
+    with scenarios {
+  command =
+    each("report -a # -c # -m #+999 -n # # pay=#", "space -a # -c # -m #+999 -j # -n # -s #")
+  notation = each("0x{number.hex(1)}", "{number}^1", "2^6-{64 - number}")
+  with_tool(() => {
+    in_decimal = run_command(command.replace("#", "{number}"))
+    expect in_decimal.exit_code != 2
+    expect run_command(command.replace("#", notation)) == in_decimal
+  })
+}
+
 test "a job's name can't control the terminal" with scenarios {
   with_tool(() => {
     output = run_command("report -a 5 -m 8 pay\u{1b}roll=1").stdout
