@@ -27,6 +27,7 @@
   below 2.
 - Each term of a number has at most 5,000 digits, which is the big number library's limit for
   reading. It stops a slip such as 2^3100000000000 from using up the memory.
+- `--jobs` has to be below 2^63, since no longer list of seeds could be printed.
 - Relations belong to a seed, so a generator with no increment may do worse than a table that's for
   all seeds.
 - A relation that holds only after the lead-in is measured, but isn't written out. To see it, audit

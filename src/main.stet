@@ -40,12 +40,10 @@ Options is cli.Cli {
 }
 
 data Space {
-  jobs: Jobs,   // how many jobs need a seed
+  jobs: Text,   // how many jobs need a seed
   draws: Text,  // how many values each job draws
   seed: Text?,  // share out this seed's cycle, in place of the longest one
 }
-
-type Jobs = Int where it >= 1, "has to be at least 1"
 
 Space is cli.Cli {
   jobs as "-j --jobs N", draws as "-n --draws N", seed as "-s --seed SEED"
@@ -95,6 +93,17 @@ fn read_count(what: Str, text: Str) -> Integer {
   count
 }
 
+// Each job gets a line of output, so there's no use for more than an Int can count.
+fn read_job_count(text: Str) -> Int {
+  claim if succeeds { result >= 1 and is_count_of(result, text) }
+
+  read_count("--jobs", text).to_int() else fail Failure.bad_input("--jobs has to be below 2^63")
+}
+
+spec fn is_count_of(count: Int, typed: Str) -> Bool {
+  numbers.parse(typed) is some(number) and number.value() == count
+}
+
 // Reads SEED or JOB=SEED. A job that has no name goes by its position.
 fn read_job(position: Int, text: Str) -> report.Job {
   (before, after) = text.cut_last('=')
@@ -116,7 +125,7 @@ fn run_report(generator: Generator, seeds: [Text], options: Report) {
 
 // These are the jobs and the draws that were asked for, on the given seed's cycle or the longest.
 spec fn is_requested(options: Space, cycle: Cycle, jobs: Int, draws: Integer) -> Bool {
-  jobs == options.jobs
+  is_count_of(jobs, options.jobs)
     and numbers.parse(options.draws) == draws
     and if options.seed is some(typed) {
       is_remainder_of(cycle.generator, cycle.seed, typed)
@@ -140,12 +149,13 @@ fn run_space(generator: Generator, options: Space) {
   claim if fails :refused(_) { plan_report.refusal called }
   claim if succeeds { plan_report.write called }
 
+  jobs = read_job_count(options.jobs)
   draws = read_count("--draws", options.draws)
   seed = if options.seed is some(text) { read_seed("--seed", text) } else { none }
   factored = cycles.Factored.new(generator)
   cycle = if seed is some(given) { factored.cycle(given) } else { extremes.longest(factored) }
-  plan = stretches.plan(cycle, options.jobs, draws)
-    else fail Failure.refused(plan_report.refusal(cycle, options.jobs, draws))
+  plan = stretches.plan(cycle, jobs, draws)
+    else fail Failure.refused(plan_report.refusal(cycle, jobs, draws))
   print(add => plan_report.write(plan, add))
 }
 

@@ -285,7 +285,9 @@ test "the number of jobs may be written as a power" with scenarios {
 
 test "a request's numbers are checked" with scenarios {
   with_tool(() => {
-    expect run_command("space -a 5 -m 8 -j 0 -n 1").exit_code == 2
+    expect run_command("space -a 5 -m 8 -j 0 -n 1") == bad_input("--jobs has to be at least 1")
+    expect run_command("space -a 5 -m 8 -j 2^63 -n 1") == bad_input("--jobs has to be below 2^63")
+    expect run_command("space -a 5 -m 8 -j 2^63-1 -n 1").exit_code == 1
     expect run_command("space -a 5 -m 8 -j 1 -n 0") == bad_input("--draws has to be at least 1")
     expect run_command("space -a 5 -m 8 -j 1 -n 1 -s 0-1") == bad_input("--seed can't be negative")
   })
