@@ -244,6 +244,13 @@ test "a request that just fits is granted" with scenarios {
   })
 }
 
+// An equal share is 10, and each of 6 to 10 has a factor in common with the period of 210.
+test "jobs keep their margin when no spacing avoids the period's factors" with scenarios {
+  with_tool(() => {
+    expect run_command("space -a 2 -m 211 -j 20 -n 2").stdout.contains("safe for each job: 6\n")
+  })
+}
+
 // Seed 0 stands still here, and all of the others are on one cycle.
 test "with no seed, the longest cycle is shared out" with scenarios {
   with_tool(() => {
