@@ -27,3 +27,12 @@ test "jobs don't draw the same low bits in step" {
   seeds = (plan(cycle, 4, number("1000")) else panic("it fits")).seeds(0, 4)
   expect Set.of(seeds.map(seed => whole.remainder(seed, number("4")))).size == 4
 }
+
+test "however few draws are asked for, a job gets 0.618 of an equal share" {
+  period = each(2..=210)
+  cycle = Factored.new(written("1", "1", "{period}")).cycle(number("0"))
+  for jobs in 1..=period {
+    granted = plan(cycle, jobs, whole.of(1)) else panic("it fits")
+    expect not whole.is_less(granted.spacing, whole.of(period / jobs * 618 / 1000))
+  }
+}

@@ -48,7 +48,7 @@ def spacing(period, jobs, draws):
     """The rule in NOTES.md."""
     share = period // jobs
     start = max(draws, int(share * (math.sqrt(5) - 1) / 2))
-    return next((gap for gap in range(start, share + 1) if math.gcd(gap, period) == 1), draws)
+    return next((gap for gap in range(start, share + 1) if math.gcd(gap, period) == 1), start)
 
 
 def check_stretches(generator, seed, jobs, period):
