@@ -93,9 +93,9 @@ These are proved for numbers of any size:
   `--seed`, or with no seed, the longest one.
 - The exit code isn't 0 if writing the answer failed.
 
-Primes, periods, relations and the seed with the longest cycle are found by unproved searches, and
-checked on every call. It's those checks that are proved, so a faulty search could crash or never
-end, but not give a wrong answer.
+Primes, periods, relations, the spacing and the seed with the longest cycle are found by unproved
+code, and checked on every call. It's those checks that are proved, so a faulty search could crash
+or never end, but not break the rules above.
 
 The proofs start from the numbers as they were read, and stop at the findings, before those are put
 into words. These are only tested:

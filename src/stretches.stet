@@ -61,13 +61,15 @@ fn choose_spacing(draws: Integer, widest: Integer, period: Integer) -> Integer {
 
   times_root_five = widest.pow(2).mul_int(5).magnitude.sqrt().to_integer()
   golden = whole.quotient(times_root_five.sub(widest), whole.of(2))
-  var spacing = if whole.is_less(draws, golden) { golden } else { draws }
+  if whole.is_less(widest, golden) { panic("the golden section is a part of the share") }
+  least = if whole.is_less(draws, golden) { golden } else { draws }
+  var spacing = least
   while not whole.is_less(widest, spacing) {
     if whole.gcd(spacing, period) == whole.of(1) { return spacing }
     spacing = spacing.add_int(1)
   }
 
-  draws
+  least
 }
 
 // Returns the seeds of the jobs in `first..end`, so that a long plan can be printed in pieces.
