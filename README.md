@@ -33,16 +33,18 @@ Build it with `stet release -o out/lcg-audit`.
     ...
 
 Job names, `-c` and `--draws` are optional. With no seeds, it audits one that has the longest cycle.
-A number may be written as `65539`, `0x5DEECE66D` or `2^31-1`.
+A number may be written as `65539`, `0x5DEECE66D` or `2^31-1`. A leading zero doesn't make it octal.
+The report looks at each job alone, and doesn't say whether two of them draw the same values.
 
 - The **lead-in** is how many values, counting the seed, come before the cycle. A cycle is SHORT if
   another seed has a longer one, or if it's under 1% of the modulus.
 - **Low digits** are listed if they repeat sooner than the whole value does. It tries the last 1, 2,
-  3, 4, 8, 16, ... digits in each prime base that divides the modulus, with ten in place of five for
-  an even modulus. If that finds nothing, it tries five too.
+  3, 4, 8, 16, ... digits in each prime base, as long as that power of the base divides the modulus.
+  An even modulus has ten in place of five, and five too if nothing else is found.
 - Each **relation** is a shortest one among 2 to 8 consecutive outputs. The gap is the distance
   between its planes, as a part of the outputs' range. The merit is Knuth's figure for the spectral
-  test: above 1 is good, and below 0.1 is POOR.
+  test: above 1 is good, and below 0.1 is POOR. It's always measured against the whole modulus, so
+  with no increment and a power of two, it's a quarter of the figure in his table.
 - A relation has to hold in the lead-in too. If the cycle alone has **wider gaps**, a second table
   measures those. Judge a long job by that one.
 
@@ -64,22 +66,24 @@ It shares out the longest cycle, or the one that `--seed` leads to. Every job ha
 new seed. Separate stretches of a poor generator are still poor, and aren't independent.
 
 The exit code is 0 for an answer, whatever it says, 1 for a request that's too large for the cycle,
-2 for bad input, and 3 if the output couldn't be written. It's 141 if the reader stops early, as
+2 for bad input, and 3 if the answer couldn't be written. It's 141 if the reader stops early, as
 `head` does.
 
 ## How long it takes
-A modulus of up to 64 bits takes a small part of a second, and 2^4096 takes about a second. Beyond
-64 bits, the time depends on factoring the modulus, and p - 1 for each prime p that turns up. Two
-prime factors of 17 digits or more in one of those take a minute, and each two further digits take
-ten times as long. It then says on standard error that it's still factoring, and keeps going. A
-modulus with hundreds of different primes takes seconds, however small they are.
+A modulus of up to 64 bits takes a small part of a second, 2^4096 about a second, and 10^4999 about
+a minute. Beyond 64 bits, the time also depends on factoring the modulus, and p - 1 for each prime p
+that turns up. Two prime factors of 17 digits or more in one of those take a minute, and each two
+further digits take ten times as long. It then says on standard error that it's still factoring, and
+keeps going. For a number of a thousand digits, that notice takes minutes to come. A modulus with
+hundreds of different primes takes seconds, however small they are.
 
 ## What's proved, and what's only tested
 These are proved for numbers of any size:
 - The generator that's audited has the constants that were read, each in its own place.
 - The modulus's factors are primes, and multiply to it. Each is listed once, with its true exponent.
-- Each job gets the cycle of its own seed. A value of the lead-in never comes back, and any other
-  comes back after each whole period and at no other time. So the period is the smallest true one.
+- Each job gets the cycle of its own seed, which counts as its remainder by the modulus. A value of
+  the lead-in never comes back, and any other comes back after each whole period and at no other
+  time. So the period is the smallest true one.
 - The number of draws that a job gets before it repeats is exact.
 - No seed has a longer period than the longest cycle's.
 - For the low digits that are listed, the lead-in and the period are exactly those of that many last
@@ -90,7 +94,7 @@ These are proved for numbers of any size:
 - Jobs that start from the suggested seeds never draw a value twice, within the safe number of
   draws, which is at least the number asked for.
 - A request is refused exactly when jobs times draws is more than the period. That's the period of
-  `--seed`, or with no seed, the longest one.
+  `--seed`, or with no seed, the longest one. (2^63 jobs or more count as bad input.)
 - The exit code isn't 0 if writing the answer failed.
 
 Primes, periods, relations, the spacing and the seed with the longest cycle are found by unproved
@@ -100,7 +104,7 @@ or never end, but not break the rules above.
 The proofs start from the numbers as they were read, and stop at the findings, before those are put
 into words. These are only tested:
 - reading the command line, and what number a text such as `2^31-1` stands for
-- printing each finding, under the right job, and the other exit codes
+- printing each finding under the right job, and each suggested seed once, and the other exit codes
 - that the searches succeed, and quickly
 - the shortest cycle, and which low digits are listed
 - that a relation is the shortest, its planes, gap and merit, and the wider gaps after a lead-in
