@@ -5,24 +5,6 @@
   for new, safely spaced seeds, so it doesn't. Suggested seeds are kept apart from each other, and
   not from a job that keeps its old seed. With `report -a 65539 -m 2^31 1 65539 1`, all three jobs
   draw the same values, at most one step apart, and nothing says so.
-- Should `space` warn when the jobs will draw the same low digits in step? With
-  `-a 69069 -c 1 -m 2^32 -j 4 -n 2^30`, the stretches don't overlap, but the jobs' values differ
-  only in their top two bits. A refusal names that very number as the most that `--draws` can be.
-- Should the merit be on the scale of Knuth's table when there's no increment? It's measured against
-  the whole modulus, so that a seed that reaches few values can't look good. For a power of two,
-  his table uses a quarter of the modulus. So `-a 44485709377909 -m 2^48` is POOR for 4 outputs, at
-  0.062, where that scale would pass it, at 0.25.
-- Should a number with a leading zero be refused? It's read as decimal, which suits a padded seed.
-  But C means octal by it, so `-a 0273673163155 -c 013 -m 2^48`, which is drand48, audits another
-  generator.
-- Should two jobs with the same name be refused? With `pay=1 pay=1024` both are audited, and their
-  digits and planes are each headed "For pay:", with no seed to tell them apart.
-- Should base five be tried when ten runs out? `-a 15626 -m 488281250 1` has six stuck digits in
-  base five, but only one decimal digit is listed, since 100 doesn't divide the modulus.
-- Do moduli of more than 64 bits have to factor quickly? 2^128+1 takes a minute and a half, and
-  2^256-189 longer. Elliptic curve factoring would help, at the cost of more code.
-- The spec doesn't say when a cycle is short, when digits are weak or when planes are too few.
-  README.md gives the thresholds that were chosen.
 
 ## Rules that must always hold
 1. The period that I'm given is the smallest true one, and the lead-in is counted separately. The
@@ -33,6 +15,9 @@
 5. A request that's too large for the cycle is refused, and one that fits is granted. If I name no
    seed, it's granted if it fits any of the generator's cycles.
 6. I get my answer without waiting for the generator to run through its sequence.
+7. A number that could be octal or decimal is never guessed at.
+8. A plan for several jobs that has no CROWDED line has just the seeds that `--draws 1` would get.
+   Asking for the draws that I'm told will avoid crowding is always granted, and never crowded.
 
 ## Other rules that a user would notice
 - The outputs are the generator's whole values. A job that scales them or drops their low bits has
@@ -42,10 +27,19 @@
   outputs. The report shows such a seed as it was given, and counts the lead-in from its remainder.
 - Negative numbers are refused, since languages disagree about their remainders. So is a modulus
   below 2.
-- Each term of a number has at most 5,000 digits, which is the big number library's limit for
-  reading. It stops a slip such as 2^3100000000000 from using up the memory.
+- Two or more decimal digits that begin with 0 are bad input wherever a number goes, even `00` or
+  `09`. The message names the number, and shows how to write it as decimal and as octal.
+- Octal is written `0o13` or `0O13`, wherever hex is. An exponent takes neither, so the message for
+  `2^031` gives its octal meaning as 25.
+- Each term of a number has at most 5,000 digits in decimal, which is the big number library's limit
+  for reading. So octal reaches the same values as hex, though it takes up to 5,537 digits. The
+  limit stops a slip such as 2^3100000000000 from using up the memory.
 - `--jobs` has to be below 2^63, since no longer list of seeds could be printed.
 - An option that's given twice takes its last value.
+- Two jobs whose names would be shown alike are bad input. That counts a name such as "job 2" that a
+  job gets from its position, and all control characters are shown alike. Case and spaces matter.
+- If the modulus is a power of two from 8 up, the multiplier is odd and the increment's remainder is
+  0, every seed's merit is measured against a quarter of the modulus, and then rounded down.
 - Relations belong to a seed, so a seed may do worse than a table that's for all seeds.
 - A relation that holds only after the lead-in is measured, but isn't written out. To see it, audit
   a seed that's on the cycle, such as one that `space --seed` suggests.
@@ -53,3 +47,6 @@
 - The spacing between suggested seeds is about 0.618 of an equal share, or the draws asked for if
   that's more. It's then raised until it has no factor in common with the period, if there's room.
   Equal shares would give the jobs the same low digits in step.
+- A plan for two or more jobs is CROWDED if `--draws` is more than the safe draws that `--draws 1`
+  would get. It's still granted. A refusal gives that number too, if the most that it names would be
+  crowded.
