@@ -14,7 +14,7 @@ import ./stretches
 import ./whole
 
 // Audits the random number generator x -> (A x + C) mod M.
-// A number may be written as 65539, 0x5DEECE66D or 2^31-1.
+// A number may be written as 65539, 0x5DEECE66D, 0o13 (octal) or 2^31-1.
 data Options {
   multiplier: Text,       // what the generator multiplies by
   increment: Text = "0",  // what it then adds

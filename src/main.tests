@@ -76,11 +76,29 @@ test "a number means the same in every notation, wherever it's given" (number: S
     with scenarios {
   command =
     each("report -a # -c # -m #+999 -n # # pay=#", "space -a # -c # -m #+999 -j # -n # -s #")
-  notation = each("0x{number.hex(1)}", "{number}^1", "2^6-{64 - number}")
+  notation =
+    each("0x{number.hex(1)}", "0o{number.to_radix(8, 1)}", "{number}^1", "2^6-{64 - number}")
   with_tool(() => {
     in_decimal = run_command(command.replace("#", "{number}"))
     expect in_decimal.exit_code != 2
     expect run_command(command.replace("#", notation)) == in_decimal
+  })
+}
+
+test "drand48's constants can be given in octal" with scenarios {
+  with_tool(() => {
+    expected = """
+      Generator: x -> (25214903917 x + 11) mod 281474976710656
+      Cycle: 281,474,976,710,656, from seed 0
+      Draws asked for each job: 1,000,000
+      Draws that are safe for each job: 86,980,551,294,885
+
+      job  seed
+        1  0
+        2  104533330903775
+      """
+    expect run_command("space -a 0o273673163155 -c 0O013 -m 2^48 -j 2 -n 10^6")
+      == CommandResult { stdout: expected + "\n" }
   })
 }
 

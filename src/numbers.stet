@@ -1,8 +1,8 @@
 // Reads and writes whole numbers of any size, as an operator writes them.
 import big { Integer, Nat }
 
-// Reads a sum or a difference of terms, such as 65539, 0x5DEECE66D or 2^31-1. Returns none for
-// anything else, and if a term has more digits than the big number library reads.
+// Reads a sum or a difference of terms, such as 65539, 0x5DEECE66D, 0o13 or 2^31-1. Returns none
+// for anything else, and if a term has more digits than the big number library reads.
 pub fn parse(text: Str) -> Integer? {
   var total = Integer.from_int(0)
   for added in text.split('+') {
@@ -26,6 +26,11 @@ fn parse_term(text: Str) -> Integer? {
 fn parse_digits(text: Str) -> Nat? {
   if text.lower_ascii().strip_prefix("0x") is some(digits) {
     return Nat.parse_radix(digits, 16, big.max_decimal_digits)
+  }
+
+  // Octal takes more digits than decimal to reach the same size, though never twice as many.
+  if text.lower_ascii().strip_prefix("0o") is some(digits) {
+    return Nat.parse_radix(digits, 8, 2 * big.max_decimal_digits)
   }
 
   Nat.parse_decimal(text)

@@ -3,6 +3,7 @@ fn parsed(text: Str) -> Text? { parse(text).map(number => "{number}") }
 test "reads the ways that constants are usually written" {
   expect parsed("65539") == "65539"
   expect parsed("0x5DEECE66D") == "25214903917"
+  expect parsed("0o273673163155") == "25214903917"
   expect parsed("2^31-1") == "2147483647"
   expect parsed("10^8 + 1") == "100000001"
   expect parsed("2^64-2^32+1") == "18446744069414584321"
@@ -10,7 +11,7 @@ test "reads the ways that constants are usually written" {
 }
 
 type Exponent = Int where 0 <= it <= 7
-type Term = decimal(u32) | hex(u32) | power(u8, Exponent)
+type Term = decimal(u32) | hex(u32) | octal(u32) | power(u8, Exponent)
 type Terms = List<(Bool, Term)> where it.size <= 6
 
 // The term as an operator would write it, and its value.
@@ -18,6 +19,7 @@ fn Term.written(self) -> (Text, Int) {
   match self {
     :decimal(number) => ("{number}", Int(number))
     :hex(number) => ("0x{number.hex(1)}", Int(number))
+    :octal(number) => ("0o{Int(number).to_radix(8, 1)}", Int(number))
     :power(base, exponent) => ("{base}^{exponent}", Int(base).pow(exponent))
   }
 }
@@ -35,6 +37,18 @@ test "any sum of terms has the value that it was written for" (first: Term, rest
 
 test "refuses anything else" {
   expect parse(each("", "-1", "1+", "1.5", "1,000", "2^", "^2", "2^3^4", "2^-1", "0x", "é")) is none
+}
+
+test "octal goes wherever hex does, which isn't in an exponent" {
+  expect parsed(each("0x10^2", "0o20^2")) == "256"
+  expect parse(each("2^0x10", "2^0o20", "0o", "0o8", "0o0x1")) is none
+}
+
+test "hex and octal have the same limit on size as decimal" {
+  (prefix, radix) = each(("0x", 16), ("0o", 8))
+  too_large = Integer.from_int(10).pow(5000)
+  expect parsed(prefix + too_large.sub_int(1).to_radix(radix)) == "9".repeat(5000)
+  expect parse(prefix + too_large.to_radix(radix)) is none
 }
 
 test "refuses a term of more than 5,000 digits, without working it out" {
