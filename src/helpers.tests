@@ -4,7 +4,7 @@ import ./generator { Generator }
 import ./numbers
 import ./whole
 
-pub fn number(text: Str) -> Integer { numbers.parse(text) else panic("a test's number is valid") }
+pub fn number(text: Str) -> Integer { numbers.parse(text) }
 
 pub fn written(multiplier: Str, increment: Str, modulus: Str) -> Generator {
   Generator.new(number(multiplier), number(increment), number(modulus))

@@ -53,20 +53,28 @@ Space is cli.Cli {
 type Failure = refused(Text) | bad_input(Text) | write_failed(Text)
 
 fn read_number(what: Str, text: Str) -> Integer {
-  numbers.parse(text) else fail Failure.bad_input(
-    "{what} has to be a number such as 65539, 0x5DEECE66D or 2^31-1, of at most 5,000 digits"
-  )
+  numbers.parse(text) catch e {
+    fail Failure.bad_input(match e {
+      :unreadable =>
+        "{what} has to be a number such as 65539, 0x5DEECE66D or 2^31-1, of at most 5,000 digits"
+      :leading_zero(found) => "{what} {found.advice()}"
+    })
+  }
+}
+
+spec fn value_of(typed: Str) -> Integer? {
+  numbers.parse(typed) catch _ { none }
 }
 
 // The generator has the constants that were typed, each in its own place.
 spec fn is_as_typed(generator: Generator, options: Options) -> Bool {
-  numbers.parse(options.modulus) == generator.modulus
+  value_of(options.modulus) == generator.modulus
     and is_remainder_of(generator, generator.multiplier, options.multiplier)
     and is_remainder_of(generator, generator.increment, options.increment)
 }
 
 spec fn is_remainder_of(generator: Generator, kept: Integer, typed: Str) -> Bool {
-  numbers.parse(typed) is some(number)
+  value_of(typed) is some(number)
     and kept.value() == number.value().floor_mod(generator.modulus.value())
 }
 
@@ -101,7 +109,7 @@ fn read_job_count(text: Str) -> Int {
 }
 
 spec fn is_count_of(count: Int, typed: Str) -> Bool {
-  numbers.parse(typed) is some(number) and number.value() == count
+  value_of(typed) is some(number) and number.value() == count
 }
 
 // Reads SEED or JOB=SEED. A job that has no name goes by its position.
@@ -126,7 +134,7 @@ fn run_report(generator: Generator, seeds: [Text], options: Report) {
 // These are the jobs and the draws that were asked for, on the given seed's cycle or the longest.
 spec fn is_requested(options: Space, cycle: Cycle, jobs: Int, draws: Integer) -> Bool {
   is_count_of(jobs, options.jobs)
-    and numbers.parse(options.draws) == draws
+    and value_of(options.draws) == draws
     and if options.seed is some(typed) {
       is_remainder_of(cycle.generator, cycle.seed, typed)
     } else {

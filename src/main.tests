@@ -85,6 +85,52 @@ test "a number means the same in every notation, wherever it's given" (number: S
   })
 }
 
+test "a leading zero is refused, with both ways to write the number" with scenarios {
+  with_tool(() => {
+    expect run_command("report -a 0273673163155 -c 013 -m 2^48") == bad_input(
+      "the multiplier has a leading zero in 0273673163155. Write 273673163155 for decimal, or "
+        + "0o273673163155 for octal"
+    )
+    expect run_command("report -a 5 -c 00 -m 8")
+      == bad_input("the increment has a leading zero in 00. Write 0 for decimal, or 0o0 for octal")
+    expect run_command("report -a 5 -m 2^031-1") == bad_input(
+      "the modulus has a leading zero in 031. Write 31 for decimal, or 25 for octal, since 0o31 "
+        + "can't be an exponent"
+    )
+    expect run_command("report -a 5 -m 8 pay=0090") == bad_input(
+      "the seed of pay has a leading zero in 0090. Write 90 for decimal, since octal, as in 0o13, "
+        + "has no 8 or 9"
+    )
+  })
+}
+
+test "a leading zero is refused wherever a number goes" with scenarios {
+  (what, command) = each(
+    ("the multiplier", "report -a # -m 8"),
+    ("the increment", "report -a 5 -c # -m 8"),
+    ("the modulus", "report -a 5 -m #"),
+    ("--draws", "report -a 5 -m 8 -n #"),
+    ("the seed of job 2", "report -a 5 -m 8 1 #"),
+    ("the seed of pay", "report -a 5 -m 8 pay=#"),
+    ("--jobs", "space -a 5 -m 8 -j # -n 1"),
+    ("--draws", "space -a 5 -m 8 -j 1 -n #"),
+    ("--seed", "space -a 5 -m 8 -j 1 -n 1 -s #"),
+  )
+  with_tool(() => {
+    for number in ["013", "1+013", "'99 - 013'", "013^2", "2^013"] {
+      outcome = run_command(command.replace("#", number))
+      expect outcome.exit_code == 2 and outcome.stdout == ""
+      expect outcome.stderr.starts_with("lcg-audit: {what} has a leading zero in 013. Write 13 for")
+    }
+  })
+}
+
+test "a job's name may begin with a zero" with scenarios {
+  with_tool(() => {
+    expect section("WEAK", "-a 5 -m 8 007=1").contains("For 007:")
+  })
+}
+
 test "drand48's constants can be given in octal" with scenarios {
   with_tool(() => {
     expected = """

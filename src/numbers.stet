@@ -1,13 +1,19 @@
 // Reads and writes whole numbers of any size, as an operator writes them.
 import big { Integer, Nat }
 
-// Reads a sum or a difference of terms, such as 65539, 0x5DEECE66D, 0o13 or 2^31-1. Returns none
-// for anything else, and if a term has more digits than the big number library reads.
-pub fn parse(text: Str) -> Integer? {
+pub type BadNumber =
+  | unreadable  // It isn't a number, or a term has more digits than the big number library reads.
+  | leading_zero(LeadingZero)
+
+// Digits such as 013, which C reads as octal, and which a person may have padded.
+pub type LeadingZero { digits: Text, is_exponent: Bool }
+
+// Reads a sum or a difference of terms, such as 65539, 0x5DEECE66D, 0o13 or 2^31-1.
+pub fn parse(text: Str) -> Integer {
   var total = Integer.from_int(0)
   for added in text.split('+') {
     for position, part in added.split('-').list() {
-      term = try parse_term(part.trim())
+      term = parse_term(part.trim())
       total = if position == 0 { total.add(term) } else { total.sub(term) }
     }
   }
@@ -15,12 +21,36 @@ pub fn parse(text: Str) -> Integer? {
   total
 }
 
-fn parse_term(text: Str) -> Integer? {
+fn parse_term(text: Str) -> Integer {
   (base, exponent) = text.cut('^')
-  var term = try parse_digits(base)
-  if exponent is some(digits) { term = try raised(term, try Size.of(try digits.to_u64())) }
-  if term.decimal().size > big.max_decimal_digits { return none }
+  refuse_leading_zero(base, is_exponent: false)
+  var term = parse_digits(base) else fail BadNumber.unreadable
+  if exponent is some(digits) {
+    refuse_leading_zero(digits, is_exponent: true)
+    term = raised(term, digits) else fail BadNumber.unreadable
+  }
+
+  if term.decimal().size > big.max_decimal_digits { fail BadNumber.unreadable }
   term.to_integer()
+}
+
+fn refuse_leading_zero(digits: Str, is_exponent: Bool) {
+  if digits.size >= 2 and digits[0] == '0' and digits.bytes.all(digit => digit.is_digit()) {
+    fail BadNumber.leading_zero(LeadingZero { digits, is_exponent })
+  }
+}
+
+// Says what to write in place of the digits, for each thing that they could mean.
+pub fn LeadingZero.advice(self) -> Text {
+  trimmed = @digits.trim_start_chars("0")
+  digits = if trimmed.is_empty() { "0" } else { trimmed }
+  as_octal = match Nat.parse_radix(digits, 8, digits.size) {
+    none => "since octal, as in 0o13, has no 8 or 9"
+    some(value) if @is_exponent => "or {value} for octal, since 0o{digits} can't be an exponent"
+    some(_) => "or 0o{digits} for octal"
+  }
+
+  "has a leading zero in {@digits}. Write {digits} for decimal, {as_octal}"
 }
 
 fn parse_digits(text: Str) -> Nat? {
@@ -37,7 +67,8 @@ fn parse_digits(text: Str) -> Nat? {
 }
 
 // Refuses a power that's plainly too long before it takes any memory. A digit is under 4 bits.
-fn raised(base: Nat, exponent: Size) -> Nat? {
+fn raised(base: Nat, digits: Str) -> Nat? {
+  exponent = try Size.of(try digits.to_u64())
   if i128(base.bit_length() - 1) * exponent > 4 * big.max_decimal_digits { return none }
   base.pow(exponent)
 }
