@@ -64,7 +64,13 @@ The report looks at each job alone, and doesn't say whether two of them draw the
       4  843041547
 
 It shares out the longest cycle, or the one that `--seed` leads to. Every job has to move to its
-new seed. Separate stretches of a poor generator are still poor, and aren't independent.
+new seed. Separate stretches of a poor generator are still poor, and no plan makes jobs independent.
+
+A plan for two or more jobs is **CROWDED** if `--draws` is more than the safe draws that `--draws 1`
+would get. The stretches still don't overlap, but they're nearer to equal shares of the cycle, where
+the jobs' values may differ only in their top bits. The plan then says how many draws would avoid it:
+
+    CROWDED: the jobs may draw related values in step. To avoid it, keep --draws to 82951117
 
 The exit code is 0 for an answer, whatever it says, 1 for a request that's too large for the cycle,
 2 for bad input, and 3 if the answer couldn't be written. It's 141 if the reader stops early, as

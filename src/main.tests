@@ -296,6 +296,7 @@ test "a request that just fits is granted" with scenarios {
       Cycle: 16, from seed 0
       Draws asked for each job: 4
       Draws that are safe for each job: 4
+      CROWDED: the jobs may draw related values in step. To avoid it, keep --draws to 3
 
       job  seed
         1  0
@@ -304,6 +305,57 @@ test "a request that just fits is granted" with scenarios {
         4  4
       """
     expect run_command("space -a 5 -c 1 -m 16 --jobs 4 --draws 4")
+      == CommandResult { stdout: expected + "\n" }
+  })
+}
+
+test "a plan is crowded from one draw more than --draws 1 is safe for" with scenarios {
+  with_tool(() => {
+    roomy = """
+      Generator: x -> (69069 x + 1) mod 4294967296
+      Cycle: 4,294,967,296, from seed 0
+      Draws asked for each job: 663,608,943
+      Draws that are safe for each job: 663,608,943
+
+      job  seed
+        1  0
+        2  3077106699
+        3  86162818
+        4  1284149013
+      """
+    expect run_command("space -a 69069 -c 1 -m 2^32 -j 4 -n 663608943")
+      == CommandResult { stdout: roomy + "\n" }
+
+    crowded = """
+      Generator: x -> (69069 x + 1) mod 4294967296
+      Cycle: 4,294,967,296, from seed 0
+      Draws asked for each job: 663,608,944
+      Draws that are safe for each job: 663,608,945
+      CROWDED: the jobs may draw related values in step. To avoid it, keep --draws to 663608943
+
+      job  seed
+        1  0
+        2  342093201
+        3  4067242606
+        4  2026282023
+      """
+    expect run_command("space -a 69069 -c 1 -m 2^32 -j 4 -n 663608944")
+      == CommandResult { stdout: crowded + "\n" }
+  })
+}
+
+test "one job is never crowded" with scenarios {
+  with_tool(() => {
+    expected = """
+      Generator: x -> (16807 x + 0) mod 2147483647
+      Cycle: 2,147,483,646, from seed 1
+      Draws asked for each job: 2,147,483,646
+      Draws that are safe for each job: 2,147,483,646
+
+      job  seed
+        1  1
+      """
+    expect run_command("space -a 16807 -m 2^31-1 -j 1 -n 2^31-2")
       == CommandResult { stdout: expected + "\n" }
   })
 }

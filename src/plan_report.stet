@@ -14,6 +14,10 @@ pub fn write<E>(plan: Plan, add: fn([u8]) fails E) {
   add("Cycle: {with_commas(plan.cycle.period)}, from seed {plan.cycle.seed}\n")
   add("Draws asked for each job: {with_commas(plan.draws)}\n")
   add("Draws that are safe for each job: {with_commas(plan.spacing)}\n")
+  if plan.draws_to_avoid_crowding() is some(fewer) {
+    add("CROWDED: the jobs may draw related values in step. To avoid it, keep --draws to {fewer}\n")
+  }
+
   add("\n{"job".pad_start(width)}  seed\n")
   for first in 0..plan.jobs by jobs_per_piece {
     for index, seed in plan.seeds(first, first + min(jobs_per_piece, plan.jobs - first)) {

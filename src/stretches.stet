@@ -12,6 +12,7 @@ pub type Plan {
   pub readonly jobs: Int,
   pub readonly draws: Integer,
   pub readonly spacing: Integer,
+  roomy_spacing: Integer,  // The spacing that one draw each would get.
 }
   claim 1 <= @draws.value() <= @spacing.value()
   claim @jobs >= 1 and @jobs * @spacing.value() <= @cycle.period.value()
@@ -49,7 +50,20 @@ pub fn plan(cycle: Cycle, jobs: Int, draws: Integer) -> Plan? {
 
   widest = whole.quotient(cycle.period, whole.of(jobs))
   if whole.is_less(widest, draws) { return none }
-  Plan { cycle, jobs, draws, spacing: choose_spacing(draws, widest, cycle.period) }
+  roomy_spacing = choose_spacing(whole.of(1), widest, cycle.period)
+  spacing = if whole.is_less(roomy_spacing, draws) {
+    choose_spacing(draws, widest, cycle.period)
+  } else {
+    roomy_spacing
+  }
+
+  Plan { cycle, jobs, draws, spacing, roomy_spacing }
+}
+
+// A plan is crowded if its draws push several jobs toward equal shares, where they may draw related
+// values in step. For such a plan, this returns the most draws that would avoid it.
+pub fn Plan.draws_to_avoid_crowding(self) -> Integer? {
+  if @jobs >= 2 and whole.is_less(@roomy_spacing, @draws) { @roomy_spacing } else { none }
 }
 
 // Equal shares would be the obvious choice, and a bad one: modulo a power of two, values that are

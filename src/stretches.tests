@@ -36,3 +36,16 @@ test "however few draws are asked for, a job gets 0.618 of an equal share" {
     expect not whole.is_less(granted.spacing, whole.of(period / jobs * 618 / 1000))
   }
 }
+
+// This searches from the draws that were asked for, as every plan did before crowding was reported.
+test "a request that isn't crowded loses nothing by taking the spacing for one draw" {
+  period = each(2..=210)
+  cycle = Factored.new(written("1", "1", "{period}")).cycle(number("0"))
+  for jobs in 1..=period {
+    share = period / jobs
+    for draws in 1..=share {
+      granted = plan(cycle, jobs, whole.of(draws)) else panic("it fits")
+      expect granted.spacing == choose_spacing(whole.of(draws), whole.of(share), cycle.period)
+    }
+  }
+}

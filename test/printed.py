@@ -51,6 +51,10 @@ def spacing(period, jobs, draws):
     return next((gap for gap in range(start, share + 1) if math.gcd(gap, period) == 1), start)
 
 
+def is_crowded(period, jobs, draws):
+    return jobs >= 2 and draws > spacing(period, jobs, 1)
+
+
 def check_stretches(generator, seed, jobs, period):
     """With no seed, the period is the longest that any seed has."""
     request = ["space", "-j", jobs] + ([] if seed is None else ["-s", seed])
@@ -61,7 +65,8 @@ def check_stretches(generator, seed, jobs, period):
     assert f"needs {jobs * (draws + 1):,} values" in refusal.stderr, refusal
     assert f"has only {period:,}. " in refusal.stderr, refusal
     assert refusal.stderr.endswith(advice + "\n"), refusal
-    for asked in {draws, draws // 3} - {0}:
+    roomy = spacing(period, jobs, 1)
+    for asked in {draws, draws // 3, roomy, roomy + 1} & set(range(1, draws + 1)):
         granted = audit(generator, *request, "-n", asked)
         assert (granted.returncode, granted.stderr) == (0, ""), granted
         plan = granted.stdout
@@ -70,6 +75,12 @@ def check_stretches(generator, seed, jobs, period):
         assert f"asked for each job: {asked:,}\n" in plan, plan
         safe = int(re.search(r"safe for each job: (.*)", plan)[1].replace(",", ""))
         assert safe == spacing(period, jobs, asked), plan
+        warning = "CROWDED: the jobs may draw related values in step. To avoid it, keep --draws to"
+        warnings = [f"{warning} {roomy}"] if is_crowded(period, jobs, asked) else []
+        heading, seeds = plan.split("\n\n")
+        assert heading.splitlines()[4:] == warnings, plan
+        if jobs >= 2 and not warnings:
+            assert seeds == audit(generator, *request, "-n", 1).stdout.split("\n\n")[1], plan
         rows = re.findall(r"^ *(\d+)  (\d+)$", plan, re.M)
         assert safe >= asked and [int(job) for job, _ in rows] == list(range(1, jobs + 1)), plan
         drawn = {value for _, start in rows for value in values(generator, int(start), safe + 1)[1:]}
