@@ -72,6 +72,8 @@ the jobs' values may differ only in their top bits. The plan then says how many 
 
     CROWDED: the jobs may draw related values in step. To avoid it, keep --draws to 82951117
 
+A refusal names the most that `--draws` can be, and if that would be crowded, this number too.
+
 The exit code is 0 for an answer, whatever it says, 1 for a request that's too large for the cycle,
 2 for bad input, and 3 if the answer couldn't be written. It's 141 if the reader stops early, as
 `head` does.

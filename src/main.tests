@@ -392,10 +392,24 @@ fn refused(message: Str) -> CommandResult {
 test "a request that's too large is refused, with no seeds printed" with scenarios {
   with_tool(() => {
     expect run_command("space -a 5 -c 1 -m 16 -j 4 -n 5") == refused(
-      "20 values, but the cycle from seed 0 has only 16. The most that --draws can be is 4"
+      "20 values, but the cycle from seed 0 has only 16. The most that --draws can be is 4, or 3 "
+        + "without crowding"
     )
     expect run_command("space -a 2 -m 20 --seed 1 -j 5 -n 1")
       == refused("5 values, but the cycle from seed 1 has only 4. There are more jobs than values")
+  })
+}
+
+test "a refusal mentions crowding only if the most that it names would be crowded" with scenarios {
+  with_tool(() => {
+    expect run_command("space -a 69069 -c 1 -m 2^32 -j 4 -n 2^31") == refused(
+      "8,589,934,592 values, but the cycle from seed 0 has only 4,294,967,296. The most that "
+        + "--draws can be is 1073741824, or 663608943 without crowding"
+    )
+    expect run_command("space -a 5 -c 1 -m 16 -j 1 -n 17").stderr.ends_with("can be is 16\n")
+
+    // Even one draw each would get the whole share of 5 here.
+    expect run_command("space -a 1 -c 1 -m 36 -j 7 -n 6").stderr.ends_with("can be is 5\n")
   })
 }
 

@@ -27,11 +27,15 @@ pub fn write<E>(plan: Plan, add: fn([u8]) fails E) {
 }
 
 pub fn refusal(cycle: Cycle, jobs: Int, draws: Integer) -> Text {
+  proved require jobs >= 1
+
   most = whole.quotient(cycle.period, whole.of(jobs))
   advice = if most.is_zero() {
     "There are more jobs than values"
   } else {
-    "The most that --draws can be is {most}"
+    fullest = stretches.plan(cycle, jobs, most) else panic("an equal share fits")
+    roomier = fullest.draws_to_avoid_crowding().map(fewer => ", or {fewer} without crowding")
+    "The most that --draws can be is {most}{roomier else ""}"
   }
 
   "refused: the request needs {with_commas(draws.mul_int(jobs))} values, but the cycle from seed "

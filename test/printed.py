@@ -62,10 +62,12 @@ def check_stretches(generator, seed, jobs, period):
     refusal = audit(generator, *request, "-n", draws + 1)
     assert (refusal.returncode, refusal.stdout) == (1, ""), refusal
     advice = f"The most that --draws can be is {draws}" if draws else "more jobs than values"
+    roomy = spacing(period, jobs, 1)
+    if is_crowded(period, jobs, draws):
+        advice += f", or {roomy} without crowding"
     assert f"needs {jobs * (draws + 1):,} values" in refusal.stderr, refusal
     assert f"has only {period:,}. " in refusal.stderr, refusal
     assert refusal.stderr.endswith(advice + "\n"), refusal
-    roomy = spacing(period, jobs, 1)
     for asked in {draws, draws // 3, roomy, roomy + 1} & set(range(1, draws + 1)):
         granted = audit(generator, *request, "-n", asked)
         assert (granted.returncode, granted.stderr) == (0, ""), granted
