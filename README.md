@@ -28,7 +28,7 @@ Build it with `stet release -o out/lcg-audit`.
     PLANES (each relation holds mod 2147483648 for every n, where x[0] is the seed)
     For payroll:
       outputs  max planes         gap  merit        relation
-            2      32,770  1/23,171.8  0.785        16387 x[n] + 16383 x[n+1] = 1073741824
+            2      32,770  1/23,171.8  3.141        16387 x[n] + 16383 x[n+1] = 1073741824
             3          15      1/10.8  0.000  POOR  9 x[n] - 6 x[n+1] + x[n+2] = 0
     ...
 
@@ -44,8 +44,9 @@ The report looks at each job alone, and doesn't say whether two of them draw the
   An even modulus has ten in place of five, and five too if nothing else is found.
 - Each **relation** is a shortest one among 2 to 8 consecutive outputs. The gap is the distance
   between its planes, as a part of the outputs' range. The merit is Knuth's figure for the spectral
-  test: above 1 is good, and below 0.1 is POOR. It's always measured against the whole modulus, so
-  with no increment and a power of two, it's a quarter of the figure in his table.
+  test: above 1 is good, and below 0.1 is POOR. It's measured against the modulus. But if that's a
+  power of two from 8 up, with an odd multiplier and no increment, it's measured against a quarter
+  of it, since no seed reaches more. A seed that reaches fewer values is still marked down.
 - A relation has to hold in the lead-in too. If the cycle alone has **wider gaps**, a second table
   measures those. Judge a long job by that one.
 

@@ -250,13 +250,40 @@ test "RANDU's planes are flagged" with scenarios {
       PLANES (each relation holds mod 2147483648 for every n, where x[0] is the seed)
       For job 1:
         outputs  max planes         gap  merit        relation
-              2      32,770  1/23,171.8  0.785        16387 x[n] + 16383 x[n+1] = 1073741824
+              2      32,770  1/23,171.8  3.141        16387 x[n] + 16383 x[n+1] = 1073741824
               3          15      1/10.8  0.000  POOR  9 x[n] - 6 x[n+1] + x[n+2] = 0
               4          17      1/10.7  0.000  POOR  9 x[n] + 3 x[n+1] - 5 x[n+2] + x[n+3] = 0
-              5          17      1/10.7  0.000  POOR  9 x[n] + 3 x[n+1] - 5 x[n+2] + x[n+3] = 0
-              6          17      1/10.7  0.003  POOR  9 x[n] + 3 x[n+1] - 5 x[n+2] + x[n+3] = 0
-              7          17      1/10.7  0.036  POOR  9 x[n] + 3 x[n+1] - 5 x[n+2] + x[n+3] = 0
-              8          17      1/10.7  0.342        9 x[n] + 3 x[n+1] - 5 x[n+2] + x[n+3] = 0
+              5          17      1/10.7  0.001  POOR  9 x[n] + 3 x[n+1] - 5 x[n+2] + x[n+3] = 0
+              6          17      1/10.7  0.015  POOR  9 x[n] + 3 x[n+1] - 5 x[n+2] + x[n+3] = 0
+              7          17      1/10.7  0.147        9 x[n] + 3 x[n+1] - 5 x[n+2] + x[n+3] = 0
+              8          17      1/10.7  1.368        9 x[n] + 3 x[n+1] - 5 x[n+2] + x[n+3] = 0
+      """
+  })
+}
+
+test "with no increment, a good seed passes and one that reaches few values doesn't"
+    with scenarios {
+  with_tool(() => {
+    expect section("PLANES", "-a 44485709377909 -m 2^48 odd=1 even=1024") == """
+      PLANES (each relation holds mod 281474976710656 for every n, where x[0] is the seed)
+      For odd:
+        outputs  max planes            gap  merit    relation
+              2   9,986,668  1/7,453,389.8  2.480    6679491 x[n] + 3307177 x[n+1] = 211106232532992
+              3      49,108     1/34,364.4  2.415    3248 x[n] + 30637 x[n+1] + 15223 x[n+2] = 0
+              4       2,142      1/1,372.0  0.248    532 x[n] - 100 x[n+1] - 1229 x[n+2] + 281 x[n+3] = 211106232532992
+              5       1,063        1/529.0  3.101    118 x[n] - 131 x[n+1] - 253 x[n+2] + 397 x[n+3] + 165 x[n+4] = 0
+              6         349        1/161.9  1.325    45 x[n] - 59 x[n+1] - 83 x[n+2] + 17 x[n+3] + 35 x[n+4] - 111 x[n+5] = 0
+              7         174         1/85.3  2.220    24 x[n] + 70 x[n+1] - 19 x[n+2] + 12 x[n+3] + 3 x[n+4] - 12 x[n+5] + 34 x[n+6] = 211106232532992
+              8          96         1/42.9  0.666    18 x[n] + 6 x[n+1] - 4 x[n+2] + 31 x[n+3] - 9 x[n+4] + 19 x[n+5] - 8 x[n+6] - x[n+7] = 211106232532992
+      For even:
+        outputs  max planes          gap  merit        relation
+              2     364,006  1/257,717.0  0.002  POOR  191165 x[n] - 172841 x[n+1] = 140737488355328
+              3       4,201    1/2,775.2  0.001  POOR  2153 x[n] + 1720 x[n+1] - 329 x[n+2] = 0
+              4         786      1/418.5  0.002  POOR  197 x[n] - 125 x[n+1] + 313 x[n+2] + 151 x[n+3] = 70368744177664
+              5         220      1/126.4  0.002  POOR  16 x[n] - 29 x[n+1] - 27 x[n+2] - 34 x[n+3] - 114 x[n+4] = 140737488355328
+              6         125       1/61.6  0.004  POOR  17 x[n] + 42 x[n+1] - 2 x[n+2] - 11 x[n+3] + 36 x[n+4] + 18 x[n+5] = 0
+              7          74       1/32.1  0.002  POOR  14 x[n] + 18 x[n+1] - 2 x[n+2] + 6 x[n+3] - 4 x[n+4] + 17 x[n+5] - 13 x[n+6] = 140737488355328
+              8          30       1/14.2  0.000  POOR  6 x[n] - 3 x[n+1] + 2 x[n+2] + 7 x[n+3] - 2 x[n+6] - 10 x[n+7] = 140737488355328
       """
   })
 }

@@ -141,12 +141,23 @@ pub fn Relation.planes(self) -> Integer {
 }
 
 // Knuth's figure of merit: the volume of a ball whose radius is the relation's length, divided by
-// the modulus. It compares fairly across sizes and moduli.
+// the modulus or a quarter of it. It compares fairly across sizes and moduli.
 pub fn Relation.merit(self) -> F64 {
   size = @coefficients.size
-  squared = @length_squared().pow(size).divide_to_float(@generator.modulus.pow(2))
+  squared = @length_squared().pow(size).divide_to_float(merit_scale(@generator).pow(2))
     else panic("Minkowski's theorem keeps this small")
   unit_ball_volume(size) * squared.sqrt()
+}
+
+// With no increment, an odd multiplier and a power of two from 8 up, no seed reaches more than a
+// quarter of the values. This ignores the seed, so one that reaches fewer is still marked down.
+fn merit_scale(generator: Generator) -> Integer {
+  modulus = generator.modulus
+  reaches_a_quarter = modulus.magnitude.count_ones() == 1
+    and not whole.is_less(modulus, whole.of(8))
+    and generator.multiplier.magnitude.is_odd()
+    and generator.increment.is_zero()
+  if reaches_a_quarter { whole.quotient(modulus, whole.of(4)) } else { modulus }
 }
 
 fn unit_ball_volume(dimensions: Size) -> F64 {

@@ -69,6 +69,22 @@ test "gives the published lengths and merits" {
     == [8810664174654508192, 6398304806574, 4112636266, 45662836, 1846368]
 }
 
+// What the merit for two outputs was measured against, worked back from the area of its circle.
+fn scale_of(multiplier: Str, increment: Str, modulus: Str, seed: Str) -> Text {
+  pairs = relations_of(written(multiplier, increment, modulus), number(seed))[0]
+  (pi * F64(small(pairs.length_squared())) / pairs.merit()).to_fixed(0)
+}
+
+test "only an odd multiplier with no increment is measured against a quarter of a power of two" {
+  seed = each("0", "1", "2")
+  expect scale_of(each("1", "3", "5", "7", "13"), each("0", "8"), "8", seed) == "2"
+  expect scale_of("5", "0", "2^70", "0") == "295147905179352825856"
+  expect scale_of("3", "0", "4", seed) == "4" and scale_of("1", "0", "2", seed) == "2"
+  expect scale_of("6", "0", "16", seed) == "16"
+  expect scale_of("5", "4", "16", seed) == "16"
+  expect scale_of("5", "0", "24", seed) == "24"
+}
+
 test "seeds with different lattices can share a finder" {
   factored = Factored.new(written("65539", "0", "2^31"))
   var finder = Finder.new()

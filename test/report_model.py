@@ -119,7 +119,12 @@ def shorter_relations(weights, values, modulus):
     return [other for other in shorter if is_relation(other, values, modulus)]
 
 
-def measures(weights, values, modulus):
+def merit_scale(generator):
+    a, c, m = generator
+    return m // 4 if list(exponents(m)) == [2] and m >= 8 and a % 2 == 1 and c % m == 0 else m
+
+
+def measures(weights, values, modulus, scale):
     """A relation's outputs, planes, gap and merit."""
     size, squared = len(weights), length_squared(weights)
     remainder = next(remainders(weights, values, modulus))
@@ -127,12 +132,12 @@ def measures(weights, values, modulus):
     highest = sum(max(weight, 0) for weight in weights) * (modulus - 1)
     planes = sum(total % modulus == remainder for total in range(lowest, highest + 1))
     gap = math.isqrt(100 * squared) / 10
-    merit = (math.pi * squared) ** (size / 2) / math.gamma(size / 2 + 1) / modulus
+    merit = (math.pi * squared) ** (size / 2) / math.gamma(size / 2 + 1) / scale
     shown = f"{math.floor(merit * 1000) / 1000:.3f}" + (" POOR" if merit < 0.1 else "")
     return f"{size} {planes:,} 1/{gap:,.1f} {shown}"
 
 
-def check_planes(lines, values, modulus):
+def check_planes(lines, values, modulus, scale):
     assert lines[0] == "outputs max planes gap merit relation" and len(lines) >= 8
     relations = []
     for size, line in enumerate(lines[1:8], 2):
@@ -143,20 +148,20 @@ def check_planes(lines, values, modulus):
         assert any(weight % modulus for weight in weights)
         assert set(remainders(weights, values, modulus)) == {int(remainder)}
         assert not shorter_relations(weights, values, modulus)
-        assert line == f"{measures(weights, values, modulus)} {relation} = {remainder}"
+        assert line == f"{measures(weights, values, modulus, scale)} {relation} = {remainder}"
         relations.append(weights)
 
-    check_wider_gaps(lines[8:], relations, values[course(values)[0]:], modulus)
+    check_wider_gaps(lines[8:], relations, values[course(values)[0]:], modulus, scale)
 
 
-def check_wider_gaps(lines, relations, on_cycle, modulus):
+def check_wider_gaps(lines, relations, on_cycle, modulus, scale):
     """A job that has left its lead-in is never on planes that are worse than the report shows."""
     allowed = []
     for weights in relations:
         if shorter := shorter_relations(weights, on_cycle, modulus):
             least = min(map(length_squared, shorter))
             tied = [other for other in shorter if length_squared(other) == least]
-            allowed.append({measures(other, on_cycle, modulus) for other in tied})
+            allowed.append({measures(other, on_cycle, modulus, scale) for other in tied})
     heading = ["After the lead-in, the gaps are wider:", "outputs max planes gap merit"]
     assert lines[:2] == (heading if allowed else []) and len(lines[2:]) == len(allowed), allowed
     assert all(line in choices for line, choices in zip(lines[2:], allowed)), allowed
@@ -198,7 +203,7 @@ def check_report(generator, seeds, draws):
         assert f" mod {m} " in planes[0] and by_job(planes[1:]).keys() == jobs.keys()
         for name in jobs:
             check_digits(by_job(digits[1:])[name], values[name], m)
-            check_planes(by_job(planes[1:])[name], values[name], m)
+            check_planes(by_job(planes[1:])[name], values[name], m, merit_scale(generator))
     except AssertionError:
         print(*words, "\n" + report)
         raise
@@ -212,3 +217,9 @@ for _ in range(300):
     seeds = [rng.choice([0, rng.randrange(m), rng.randrange(3 * m)]) for _ in range(3)]
     fresh = len(set(run(generator, seeds[0], m + 1)[1:]))
     check_report(generator, seeds, fresh + rng.randrange(2))
+
+# These are on both sides of each condition for the merit's scale.
+for m in [2, 4, 8, 16, 24]:
+    for a in range(min(m, 8)):
+        for c in [0, m // 2]:
+            check_report((a, c, m), [1, 2, 0], 1)
