@@ -35,6 +35,7 @@ Build it with `stet release -o out/lcg-audit`.
 Job names, `-c` and `--draws` are optional. With no seeds, it audits one that has the longest cycle.
 A number may be written as `65539`, `0x5DEECE66D`, `0o13` (octal) or `2^31-1`. An exponent is always
 decimal. A leading zero, as in `013`, is bad input, since it could be octal or padding.
+Two jobs can't have the same name, and one with no name is called `job 2` if it comes second.
 The report looks at each job alone, and doesn't say whether two of them draw the same values.
 
 - The **lead-in** is how many values, counting the seed, come before the cycle. A cycle is SHORT if

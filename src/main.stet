@@ -124,9 +124,23 @@ fn read_job(position: Int, text: Str) -> report.Job {
   report.Job { name, seed: read_seed("the seed of {name}", after else before) }
 }
 
+fn read_jobs(seeds: [Text]) -> List<report.Job> {
+  var jobs = List<report.Job>(), names = Set<Text>()
+  for index, text in seeds {
+    job = read_job(index + 1, text)
+    if names.has(job.name) {
+      fail Failure.bad_input("the job name \"{job.name}\" is used twice")
+    }
+
+    names.add(job.name)
+    jobs.push(job)
+  }
+
+  jobs
+}
+
 fn run_report(generator: Generator, seeds: [Text], options: Report) {
-  var jobs = List<report.Job>()
-  for index, text in seeds { jobs.push(read_job(index + 1, text)) }
+  jobs = read_jobs(seeds)
   draws = if options.draws is some(text) { read_count("--draws", text) } else { none }
   print(add => add(report.text(generator, jobs, draws)))
 }

@@ -155,6 +155,27 @@ test "a job's name can't control the terminal" with scenarios {
   })
 }
 
+test "two jobs that would be shown with one name are refused" with scenarios {
+  (jobs, name) = each(
+    ("pay=1 pay=1024", "pay"),
+    ("pay=1 bill=2 pay=1", "pay"),
+    ("'job 2=1' 5", "job 2"),
+    ("=5 'job 1=1'", "job 1"),
+    ("pay\u{1b}=1 pay\u{7}=2", "pay\u{fffd}"),
+  )
+  with_tool(() => {
+    expect run_command("report -a 16807 -m 2^31-1 {jobs}")
+      == bad_input("the job name \"{name}\" is used twice")
+  })
+}
+
+test "names that differ at all are allowed, even with equal seeds" with scenarios {
+  with_tool(() => {
+    expect section("WEAK", "-a 5 -m 8 pay=1 Pay=1 'pay =1' 'job 4=1' 1 =1")
+      .contains("For pay, Pay, pay , job 4, job 5, job 6:")
+  })
+}
+
 test "short cycles are flagged" with scenarios {
   with_tool(() => {
     expect section("CYCLES", "-a 65539 -m 2^31 payroll=1 billing=1024 0 --draws 10^6") == """
