@@ -106,6 +106,10 @@ These are proved for numbers of any size:
   draws, which is at least the number asked for.
 - A request is refused exactly when jobs times draws is more than the period. That's the period of
   `--seed`, or with no seed, the longest one. (2^63 jobs or more count as bad input.)
+- A plan is crowded exactly when two or more jobs ask for more than the safe draws of `--draws 1`,
+  which is the number that it then advises. Asking for that number is granted, and isn't crowded.
+  Several jobs that aren't crowded get the seeds that `--draws 1` would get.
+- No two jobs in a report have the same name.
 - The exit code isn't 0 if writing the answer failed.
 
 Primes, periods, relations, the spacing and the seed with the longest cycle are found by unproved
@@ -114,7 +118,10 @@ or never end, but not break the rules above.
 
 The proofs start from the numbers as they were read, and stop at the findings, before those are put
 into words. These are only tested:
-- reading the command line, and what number a text such as `2^31-1` stands for
+- reading the command line, what number a text such as `2^31-1` stands for, and that a leading zero
+  is refused
+- what each job's name is, and that jobs with different names are accepted
+- printing the CROWDED line for a crowded plan, and the draws that a refusal names
 - printing each finding under the right job, and each suggested seed once, and the other exit codes
 - that the searches succeed, and quickly
 - the shortest cycle, and which low digits are listed

@@ -127,6 +127,8 @@ fn read_job(position: Int, text: Str) -> report.Job {
 fn read_jobs(seeds: [Text]) -> List<report.Job> {
   var jobs = List<report.Job>(), names = Set<Text>()
   for index, text in seeds {
+    invariant every listed in jobs { names.has(listed.name) }
+
     job = read_job(index + 1, text)
     if names.has(job.name) {
       fail Failure.bad_input("the job name \"{job.name}\" is used twice")
@@ -140,6 +142,13 @@ fn read_jobs(seeds: [Text]) -> List<report.Job> {
 }
 
 fn run_report(generator: Generator, seeds: [Text], options: Report) {
+  // No two jobs in a report have the same name.
+  claim before report.text(_, audited, _) {
+    every later in 0..audited.size {
+      every earlier in 0..later { audited[earlier].name != audited[later].name }
+    }
+  }
+
   jobs = read_jobs(seeds)
   draws = if options.draws is some(text) { read_count("--draws", text) } else { none }
   print(add => add(report.text(generator, jobs, draws)))

@@ -38,6 +38,36 @@ pub proof fn no_value_is_drawn_twice(plan: Plan, job: Int, draw: Int, other: Int
   }
 }
 
+// A plan is crowded just when several jobs ask for more than the safe draws of `--draws 1`, and
+// then that's the number that it advises.
+pub proof fn crowding_is_exact(cycle: Cycle, jobs: Int, draws: Integer) {
+  require jobs >= 1, draws.value() >= 1
+  claim if plan(cycle, jobs, draws) is some(asked) {
+    plan(cycle, jobs, whole.of(1)) is some(for_one)
+      and if jobs >= 2 and draws.value() > for_one.spacing.value() {
+        asked.draws_to_avoid_crowding() == for_one.spacing
+      } else {
+        asked.draws_to_avoid_crowding() is none
+      }
+  }
+}
+
+// Several jobs that get no warning have just the seeds that `--draws 1` would get.
+pub proof fn unwarned_seeds_are_roomy(cycle: Cycle, jobs: Int, draws: Integer, job: Int) {
+  require jobs >= 2, draws.value() >= 1, 0 <= job < jobs
+  claim if plan(cycle, jobs, draws) is some(asked) and asked.draws_to_avoid_crowding() is none {
+    plan(cycle, jobs, whole.of(1)) is some(for_one) and asked.seed_of(job) == for_one.seed_of(job)
+  }
+}
+
+// Asking for the draws that a crowded plan advises is always granted, and never crowded.
+pub proof fn advice_avoids_crowding(cycle: Cycle, jobs: Int, draws: Integer) {
+  require jobs >= 1, draws.value() >= 1
+  claim if plan(cycle, jobs, draws)?.draws_to_avoid_crowding() is some(fewer) {
+    plan(cycle, jobs, fewer) is some(advised) and advised.draws_to_avoid_crowding() is none
+  }
+}
+
 // Returns none if the request is too large.
 pub fn plan(cycle: Cycle, jobs: Int, draws: Integer) -> Plan? {
   proved require jobs >= 1, draws.value() >= 1
