@@ -21,6 +21,8 @@ proof fn moves_in_proportion(generator: Generator, leader: Int, seed: Int, scale
     (a, c) = (generator.multiplier.value(), generator.increment.value())
     led = generator.after(leader, steps - 1)
     followed = seed + scale * (led - leader)
+
+    // The next step misses the proportion by what the first one did, a multiple of the modulus.
     whole.same_remainder(
       a * followed + c,
       scale * first_step(generator, leader) - first_step(generator, seed),
