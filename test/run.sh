@@ -44,6 +44,13 @@ expect_text out 'Modulus: 2^4096'
 expect_exit 0 timeout 60 "$PROGRAM" space -a 6364136223846793005 -c 1 -m 2^64 -j 1000000 -n 10^9
 [ "$(tail -n +7 out | awk '{ print $2 }' | sort -u | wc -l)" -eq 1000000 ]
 
+expect_exit 0 timeout 60 "$PROGRAM" space -a 5 -c 1 -m 2^64 -j 2^20 -n 2^44
+[ "$(grep -c '^CROWDED: ' out)" = 1 ]
+
+# Names aren't compared pair by pair.
+expect_exit 2 timeout 60 "$PROGRAM" report -a 5 -m 8 $(seq 50000) 'job 1=1'
+expect_text err '"job 1" is used twice'
+
 # Output that's lost mustn't pass for an answer, whether the last write fails or an early one.
 # The last plan could never be printed in full, so it also has to stop at the failure.
 without_output() { timeout 60 "$PROGRAM" "$@" >&-; }
