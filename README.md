@@ -34,15 +34,19 @@ Build it with `stet release -o out/lcg-audit`.
 
 Job names, `-c` and `--draws` are optional. With no seeds, it audits one that has the longest cycle.
 A number may be written as `65539`, `0x5DEECE66D`, `0o13` (octal) or `2^31-1`. An exponent is always
-decimal. A leading zero, as in `013`, is bad input, since it could be octal or padding.
-Two jobs can't have the same name, and one with no name is called `job 2` if it comes second.
-The report looks at each job alone, and doesn't say whether two of them draw the same values.
+decimal. A leading zero, as in `013`, is bad input, since it could be octal or padding. Each term
+can be as large as 5,000 decimal digits, however it's written.
+
+Two jobs can't have the same name, and one with no name is called `job 2` if it comes second. The
+report looks at each job alone, and doesn't say whether two of them draw the same values.
 
 - The **lead-in** is how many values, counting the seed, come before the cycle. A cycle is SHORT if
   another seed has a longer one, or if it's under 1% of the modulus.
 - **Low digits** are listed if they repeat sooner than the whole value does. It tries the last 1, 2,
   3, 4, 8, 16, ... digits in each prime base, as long as that power of the base divides the modulus.
-  An even modulus has ten in place of five, and five too if nothing else is found.
+  An even modulus has ten in place of five, and five too if nothing else is found. So weak digits in
+  base five can go unlisted: `-a 15626 -m 488281250 1` has six that are stuck, but shows one decimal
+  digit, since 100 doesn't divide the modulus. Digits whose period is 1 are STUCK.
 - Each **relation** is a shortest one among 2 to 8 consecutive outputs. The gap is the distance
   between its planes, as a part of the outputs' range. The merit is Knuth's figure for the spectral
   test: above 1 is good, and below 0.1 is POOR. It's measured against the modulus. But if that's a
@@ -70,7 +74,7 @@ new seed. Separate stretches of a poor generator are still poor, and no plan mak
 
 A plan for two or more jobs is **CROWDED** if `--draws` is more than the safe draws that `--draws 1`
 would get. The stretches still don't overlap, but they're nearer to equal shares of the cycle, where
-the jobs' values may differ only in their top bits. The plan then says how many draws would avoid it:
+the jobs' values may differ only in their top bits. The plan says how many draws would avoid that:
 
     CROWDED: the jobs may draw related values in step. To avoid it, keep --draws to 82951117
 
@@ -86,7 +90,8 @@ a minute. Beyond 64 bits, the time also depends on factoring the modulus, and p 
 that turns up. Two prime factors of 17 digits or more in one of those take a minute, and each two
 further digits take ten times as long. It then says on standard error that it's still factoring, and
 keeps going. For a number of a thousand digits, that notice takes minutes to come. A modulus with
-hundreds of different primes takes seconds, however small they are.
+hundreds of different primes takes seconds, however small they are. Nothing bounds the wait: 2^128+1
+takes a minute and a half, and 2^256-189 longer.
 
 ## What's proved, and what's only tested
 These are proved for numbers of any size:
