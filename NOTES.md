@@ -1,23 +1,25 @@
 # Notes
 
 ## Open questions about the spec
-- Should the audit also say whether the seeds that the jobs use today overlap? The spec asks only
-  for new, safely spaced seeds, so it doesn't. Suggested seeds are kept apart from each other, and
-  not from a job that keeps its old seed. With `report -a 65539 -m 2^31 1 65539 1`, all three jobs
-  draw the same values, at most one step apart, and nothing says so.
+None.
 
 ## Rules that must always hold
 1. The period that I'm given is the smallest true one, and the lead-in is counted separately. The
    same goes for my low digits.
 2. The factors that I'm given are primes, and multiply to my modulus.
 3. A relation among consecutive outputs holds exactly, for my whole sequence.
-4. Jobs that use the suggested seeds never draw the same value.
+4. Within their safe draws, jobs that use the suggested seeds never draw the same value as each
+   other, or as a job that I keep.
 5. A request that's too large for the cycle is refused, and one that fits is granted. If I name no
-   seed, it's granted if it fits any of the generator's cycles.
+   seed and keep no job, it's granted if it fits any of the generator's cycles. Around kept jobs,
+   it's granted exactly when its stretches fit the chosen cycle's free runs, unless one of those
+   jobs can't be checked.
 6. I get my answer without waiting for the generator to run through its sequence.
 7. A number that could be octal or decimal is never guessed at.
 8. A plan for several jobs that has no CROWDED line has just the seeds that `--draws 1` would get.
    Asking for the draws that I'm told will avoid crowding is always granted, and never crowded.
+9. A job's safe draws in a report are exact, and a checked job with no OVERLAP shares no value with
+   any other.
 
 ## Other rules that a user would notice
 - The outputs are the generator's whole values. A job that scales them or drops their low bits has
@@ -47,6 +49,14 @@
 - The spacing between suggested seeds is about 0.618 of an equal share, or the draws asked for if
   that's more. It's then raised until it has no factor in common with the period, if there's room.
   Equal shares would give the jobs the same low digits in step.
-- A plan for two or more jobs is CROWDED if `--draws` is more than the safe draws that `--draws 1`
-  would get. It's still granted. A refusal gives that number too, if the most that it names would be
-  crowded.
+- A plan for two or more jobs, or one that kept jobs are in the way of, is CROWDED if `--draws` is
+  more than the safe draws that `--draws 1` would get. It's still granted. A refusal gives that
+  number too, if the most that it names would be crowded.
+- A job's name ends at its last `=`, so it may hold a colon, as in `night:2=5:1000`.
+- A job that only repeats its own values has no OVERLAP. REPEATS says that.
+- A kept job that can't be checked is refused even if it's on another cycle. The chosen cycle itself
+  may have any period, so long as no kept job has that one.
+- A kept job with no name is called by its position among the kept jobs.
+- Around kept jobs, the greatest length for which the free runs hold a stretch for each new job
+  takes the place of an equal share. The longest run is filled first, and of equal runs, the one
+  whose last value is smaller. Each is filled from its end, so the slack follows a kept job.
