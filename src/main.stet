@@ -15,6 +15,7 @@ import ./whole
 
 // Audits the random number generator x -> (A x + C) mod M.
 // A number may be written as 65539, 0x5DEECE66D, 0o13 (octal) or 2^31-1.
+// A job may have its own number of draws, as in SEED:DRAWS or JOB=SEED:DRAWS.
 data Options {
   multiplier: Text,       // what the generator multiplies by
   increment: Text = "0",  // what it then adds
@@ -27,7 +28,7 @@ type Command =
   | space(Space)                       // suggest seeds whose stretches don't overlap
 
 data Report {
-  draws: Text?,  // warn of jobs that would repeat within N draws
+  draws: Text?,  // how many values a job draws, unless it has its own count
 }
 
 Report is cli.Cli { draws as "-n --draws N" }
@@ -112,7 +113,7 @@ spec fn is_count_of(count: Int, typed: Str) -> Bool {
   value_of(typed) is some(number) and number.value() == count
 }
 
-// Reads SEED or JOB=SEED. A job that has no name goes by its position.
+// Reads SEED or JOB=SEED, with or without :DRAWS. A job that has no name goes by its position.
 fn read_job(position: Int, text: Str) -> report.Job {
   (before, after) = text.cut_last('=')
   name = if after is none or before.is_blank() {
@@ -121,7 +122,15 @@ fn read_job(position: Int, text: Str) -> report.Job {
     printf.replace_control_chars(before)
   }
 
-  report.Job { name, seed: read_seed("the seed of {name}", after else before) }
+  (typed_seed, typed_draws) = (after else before).cut(':')
+  seed = read_seed("the seed of {name}", typed_seed)
+  draws = if typed_draws is some(count) {
+    read_count("the number of draws of {name}", count)
+  } else {
+    none
+  }
+
+  report.Job { name, seed, draws }
 }
 
 fn read_jobs(seeds: [Text]) -> List<report.Job> {
@@ -151,6 +160,14 @@ fn run_report(generator: Generator, seeds: [Text], options: Report) {
 
   jobs = read_jobs(seeds)
   draws = if options.draws is some(text) { read_count("--draws", text) } else { none }
+  if draws is none
+      and jobs.any(job => job.draws is not none)
+      and jobs.first_where(job => job.draws is none) is some(uncounted) {
+    fail Failure.bad_input(
+      "{uncounted.name} needs a number of draws too. Write SEED:DRAWS, or give --draws"
+    )
+  }
+
   print(add => add(report.text(generator, jobs, draws)))
 }
 

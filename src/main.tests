@@ -74,8 +74,10 @@ type Small = Int where 2 <= it <= 40
 // Each # is a place where the command line takes a number.
 test "a number means the same in every notation, wherever it's given" (number: Small)
     with scenarios {
-  command =
-    each("report -a # -c # -m #+999 -n # # pay=#", "space -a # -c # -m #+999 -j # -n # -s #")
+  command = each(
+    "report -a # -c # -m #+999 -n # # pay=# #:# tax=#:#",
+    "space -a # -c # -m #+999 -j # -n # -s #",
+  )
   notation =
     each("0x{number.hex(1)}", "0o{number.to_radix(8, 1)}", "{number}^1", "2^6-{64 - number}")
   with_tool(() => {
@@ -112,6 +114,8 @@ test "a leading zero is refused wherever a number goes" with scenarios {
     ("--draws", "report -a 5 -m 8 -n #"),
     ("the seed of job 2", "report -a 5 -m 8 1 #"),
     ("the seed of pay", "report -a 5 -m 8 pay=#"),
+    ("the seed of pay", "report -a 5 -m 8 pay=#:1"),
+    ("the number of draws of pay", "report -a 5 -m 8 pay=1:#"),
     ("--jobs", "space -a 5 -m 8 -j # -n 1"),
     ("--draws", "space -a 5 -m 8 -j 1 -n #"),
     ("--seed", "space -a 5 -m 8 -j 1 -n 1 -s #"),
@@ -203,6 +207,46 @@ test "a job repeats only once it has drawn its lead-in and its cycle" with scena
   with_tool(() => {
     expect section("CYCLES", "-a 2 -m 20 1 --draws 5").ends_with("job 1     1        2       4")
     expect section("CYCLES", "-a 2 -m 20 1 --draws 6").ends_with("4  REPEATS after draw 5")
+  })
+}
+
+test "a job's own count overrides --draws" with scenarios {
+  with_tool(() => {
+    expect section("CYCLES", "-a 2 -m 20 fewer=1:5 usual=1 --draws 6") == """
+      CYCLES
+      job    seed  lead-in  period
+      fewer     1        2       4
+      usual     1        2       4  REPEATS after draw 5
+      """
+    expect section("CYCLES", "-a 2 -m 20 1:6 --draws 5").ends_with("4  REPEATS after draw 5")
+    expect section("CYCLES", "-a 2 -m 20 1:6").ends_with("4  REPEATS after draw 5")
+  })
+}
+
+test "a job's own count is checked" with scenarios {
+  with_tool(() => {
+    expect run_command("report -a 5 -m 8 pay=1:0")
+      == bad_input("the number of draws of pay has to be at least 1")
+    for job in ["1:", "1:2:3", "1:many"] {
+      expect run_command("report -a 5 -m 8 {job}") == bad_input(
+        "the number of draws of job 1 has to be a number such as 65539, 0x5DEECE66D or 2^31-1, of "
+          + "at most 5,000 digits"
+      )
+    }
+  })
+}
+
+test "if one job has a count, they all need one" with scenarios {
+  jobs = each("pay=1:10^6 bill=1024", "bill=1024 pay=1:10^6 tax=5")
+  with_tool(() => {
+    expect run_command("report -a 16807 -m 2^31-1 {jobs}")
+      == bad_input("bill needs a number of draws too. Write SEED:DRAWS, or give --draws")
+  })
+}
+
+test "a job's name may hold a colon" with scenarios {
+  with_tool(() => {
+    expect section("WEAK", "-a 5 -m 8 night:1=1 night:2=1:9 -n 1").contains("For night:1, night:2:")
   })
 }
 

@@ -12,13 +12,14 @@ import ./whole
 
 const passing_merit = 0.1  // This is Knuth's pass mark.
 
-pub data Job { name: Text, seed: Integer }
+pub data Job { name: Text, seed: Integer, draws: Integer? }
 
-type TracedJob { name: Text, seed: Integer, cycle: Cycle }
+type TracedJob { name: Text, seed: Integer, draws: Integer?, cycle: Cycle }
   // The cycle is that of the seed that's shown beside it.
   claim @cycle.seed.value() == @seed.value().floor_mod(@cycle.generator.modulus.value())
 
-// With no jobs, it audits a seed that has the longest cycle.
+// With no jobs, it audits a seed that has the longest cycle. `draws` is for each job that has no
+// count of its own.
 pub fn text(generator: Generator, jobs: [Job], draws: Integer?) -> Text {
   claim before overview(factored, longest) {
     factored.generator == generator and longest.generator == generator and is_longest(longest)
@@ -26,33 +27,40 @@ pub fn text(generator: Generator, jobs: [Job], draws: Integer?) -> Text {
 
   factored = Factored.new(generator)
   longest = extremes.longest(factored)
-  traced = trace_jobs(factored, jobs, longest)
+  traced = trace_jobs(factored, jobs, longest, draws)
   sections = [
     overview(factored, longest),
-    cycles_section(traced, longest, draws),
+    cycles_section(traced, longest),
     digits_section(traced, factored),
     planes_section(traced, generator.modulus),
   ]
   sections.join("\n")
 }
 
-fn trace_jobs(factored: Factored, jobs: [Job], longest: Cycle) -> List<TracedJob> {
+fn trace_jobs(factored: Factored, jobs: [Job], longest: Cycle, draws: Integer?) -> List<TracedJob> {
   proved require longest.generator == factored.generator, is_longest(longest)
 
-  // No job is left out, or is given another's seed.
+  // No job is left out, or is given another's seed or count.
   claim result.size == max(jobs.size, 1)
   claim every index, job in jobs {
-    result[index].name == job.name and result[index].seed == job.seed
+    result[index].name == job.name
+      and result[index].seed == job.seed
+      and result[index].draws == (job.draws else draws)
   }
 
   claim every job in result { job.cycle.generator == factored.generator }
   claim if jobs.is_empty() { is_longest(result[0].cycle) }
 
   if jobs.is_empty() {
-    return [TracedJob { name: "best seed", seed: longest.seed, cycle: longest }]
+    return [TracedJob { name: "best seed", seed: longest.seed, draws, cycle: longest }]
   }
 
-  jobs.map(job => TracedJob { name: job.name, seed: job.seed, cycle: factored.cycle(job.seed) })
+  jobs.map(job => TracedJob {
+    name: job.name,
+    seed: job.seed,
+    draws: job.draws else draws,
+    cycle: factored.cycle(job.seed),
+  })
 }
 
 fn overview(factored: Factored, longest: Cycle) -> Text {
@@ -68,13 +76,13 @@ fn overview(factored: Factored, longest: Cycle) -> Text {
   lines.join("\n") + "\n"
 }
 
-fn cycles_section(jobs: [TracedJob], longest: Cycle, draws: Integer?) -> Text {
+fn cycles_section(jobs: [TracedJob], longest: Cycle) -> Text {
   var rows: List<List<Text>> = [["job", "seed", "lead-in", "period"]]
   for job in jobs {
     cycle = job.cycle
     var warnings = List<Text>()
     if shortness(cycle, longest) is some(reason) { warnings.push("SHORT: {reason}") }
-    if draws is some(count) and whole.is_less(cycle.fresh_draws(), count) {
+    if job.draws is some(count) and whole.is_less(cycle.fresh_draws(), count) {
       warnings.push("REPEATS after draw {with_commas(cycle.fresh_draws())}")
     }
 
