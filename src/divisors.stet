@@ -13,7 +13,7 @@ pub fn is_shown_composite(number: Integer, base: Integer) -> Bool {
 
   minus_one = number.sub_int(1)
   twos = minus_one.magnitude.trailing_zeros() else panic("the number is above 1")
-  var power = pow_mod(base, minus_one.shr(twos), number)
+  var power = whole.pow_mod(base, minus_one.shr(twos), number)
   if power == whole.of(1) { return false }
   for _ in 0..twos {
     if power == minus_one { return false }
@@ -31,7 +31,7 @@ pub fn proper_divisor(composite: Integer) -> Integer {
 
   // By Fermat's little theorem, this splits a power of one prime, however large that prime is.
   two = whole.of(2)
-  var divisor = whole.gcd(pow_mod(two, composite, composite).sub(two), composite), offset = 0
+  var divisor = whole.gcd(whole.pow_mod(two, composite, composite).sub(two), composite), offset = 0
   while divisor == whole.of(1) or divisor == composite {
     offset += 1
     divisor = rho(composite, offset)
@@ -66,10 +66,4 @@ fn rho(composite: Integer, offset: Int, notice_at: Int = steps_before_notice) ->
 
     round_size *= 2
   }
-}
-
-fn pow_mod(base: Integer, exponent: Integer, modulus: Integer) -> Integer {
-  power = big.pow_mod(base.magnitude, exponent.magnitude, modulus.magnitude)
-    else panic("the modulus isn't 0")
-  power.to_integer()
 }

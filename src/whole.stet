@@ -80,3 +80,10 @@ pub fn divides(divisor: Integer, number: Integer) -> Bool {
 pub fn gcd(left: Integer, right: Integer) -> Integer {
   left.magnitude.gcd(right.magnitude).to_integer()
 }
+
+// None of the numbers may be negative.
+pub fn pow_mod(base: Integer, exponent: Integer, modulus: Integer) -> Integer {
+  power = big.pow_mod(base.magnitude, exponent.magnitude, modulus.magnitude)
+    else panic("the modulus isn't 0")
+  power.to_integer()
+}
