@@ -22,7 +22,10 @@ pub type Cycle {
 // What a job draws. Its first draw is the value after the seed.
 pub spec fn Cycle.draw(self, number: Int) -> Int { @generator.after(@seed.value(), number) }
 
-// How many draws are all different. A seed in the lead-in is never drawn.
+// How many draws come before the cycle. A seed in the lead-in is never drawn.
+pub fn Cycle.lead_in_draws(self) -> Size { max(@lead_in - 1, 0) }
+
+// How many draws are all different.
 pub fn Cycle.fresh_draws(self) -> Integer {
   // No draw repeats up to there, and the very next one does.
   claim every later in 1..=result.value() {
@@ -40,7 +43,7 @@ pub fn Cycle.fresh_draws(self) -> Integer {
     @period.value(),
   )
 
-  @period.add_int(max(@lead_in - 1, 0))
+  @period.add_int(@lead_in_draws())
 }
 
 // The rest of the sequence, with the first value of the cycle as its seed.
