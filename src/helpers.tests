@@ -1,5 +1,6 @@
 // What the tests of several modules share.
 import big { Integer }
+import ./cycles { Factored, Usage }
 import ./generator { Generator }
 import ./numbers
 import ./whole
@@ -60,4 +61,15 @@ pub fn all_toys(modulus: Int) -> List<Toy> {
   }
 
   toys
+}
+
+// A job for a Toy. Its seed may be above the modulus.
+pub data ToyJob { seed: Int, draws: Int } where 0 <= seed <= 2000, 1 <= draws <= 2001
+
+pub fn ToyJob.real(self, factored: Factored) -> Usage {
+  Usage { cycle: factored.cycle(whole.of(@seed)), draws: whole.of(@draws) }
+}
+
+pub fn ToyJob.drawn(self, toy: Toy) -> List<Int> {
+  Toy { ..toy, seed: @seed }.run(@draws + 1).split_off(1)
 }
