@@ -250,6 +250,104 @@ test "a job's name may hold a colon" with scenarios {
   })
 }
 
+test "overlaps come after the cycles, and leave the exit code at 0" with scenarios {
+  with_tool(() => {
+    expected = """
+      Generator: x -> (16807 x + 0) mod 2147483647
+      Modulus: 2147483647, a prime
+      Longest cycle: 2,147,483,646, as from seed 1
+      Shortest cycle: 1, as from seed 0
+
+      CYCLES
+      job   seed  lead-in         period
+      a        1        0  2,147,483,646
+      b    16807        0  2,147,483,646
+      c        1        0  2,147,483,646
+      d    12345        0  2,147,483,646
+
+      OVERLAPS
+      job      draws     safe draws
+      a    1,000,000              0  OVERLAP: draw 1 is draw 1 of c
+      b    1,000,000              0  OVERLAP: draw 1 is draw 2 of a
+      c    1,000,000              0  OVERLAP: draw 1 is draw 1 of a
+      d    1,000,000  2,066,544,709
+
+      WEAK LOW DIGITS
+      For a, b, c, d:
+        none repeat sooner than the whole value, in bases that divide the modulus
+
+      PLANES (each relation holds mod 2147483647 for every n, where x[0] is the seed)
+      For a, b, c, d:
+        outputs  max planes         gap  merit    relation
+              2      16,807  1/16,807.0  0.413    16807 x[n] - x[n+1] = 0
+              3         764     1/638.9  0.508    90 x[n] - 44 x[n+1] + 631 x[n+2] = 0
+              4         271     1/147.2  1.080    98 x[n] - 89 x[n+1] + 26 x[n+2] + 59 x[n+3] = 0
+              5         146      1/66.6  3.217    24 x[n] - 26 x[n+1] - 33 x[n+2] + 37 x[n+3] + 27 x[n+4] = 0
+              6          62      1/29.9  1.725    19 x[n] - 2 x[n+1] - 13 x[n+2] - 17 x[n+3] + 6 x[n+4] - 6 x[n+5] = 0
+              7          36      1/16.5  0.749    4 x[n] + 2 x[n+2] + 9 x[n+3] + 10 x[n+4] + 3 x[n+5] + 8 x[n+6] = 0
+              8          27      1/12.6  1.238    5 x[n] + 4 x[n+1] + 8 x[n+2] + x[n+3] + 7 x[n+4] - 2 x[n+5] + x[n+7] = 0
+      """
+    expect run_command("report -a 16807 -c 0 -m 2^31-1 a=1 b=16807 c=1 d=12345 -n 10^6")
+      == CommandResult { stdout: expected + "\n" }
+  })
+}
+
+test "an overlap begins at the very draw that's shared" with scenarios {
+  with_tool(() => {
+    arguments = "-a 65539 -c 0 -m 2^31 pay=1:7424637 tax=19 ship=17:6529140 stock=11 other=5 "
+      + "bill=1024:10^6 -n 10^7"
+    expect section("CYCLES", arguments).ends_with("longest cycle; REPEATS after draw 524,288")
+    expect section("OVERLAPS", arguments) == """
+      OVERLAPS
+      job         draws   safe draws
+      pay     7,424,637    7,424,637
+      tax    10,000,000  459,117,367
+      ship    6,529,140    6,529,139  OVERLAP: draw 6,529,140 is draw 1 of stock
+      stock  10,000,000            0  OVERLAP: draw 1 is draw 6,529,140 of ship
+      other  10,000,000  536,870,912
+      bill    1,000,000      524,288
+      """
+  })
+}
+
+test "values in a lead-in can overlap too" with scenarios {
+  with_tool(() => {
+    arguments = "-a 6 -c 1 -m 400 0:2 1:1 2:4 8:8 4:3 11:2"
+    expect section("OVERLAPS", arguments) == """
+      OVERLAPS
+      job    draws  safe draws
+      job 1      2           1  OVERLAP: draw 2 is draw 1 of job 2
+      job 2      1           0  OVERLAP: draw 1 is draw 2 of job 1
+      job 3      4           3  OVERLAP: draw 4 is draw 8 of job 4
+      job 4      8           7  OVERLAP: draw 8 is draw 4 of job 3
+      job 5      3          12
+      job 6      2          10
+      """
+  })
+}
+
+test "a job whose period has a huge prime isn't checked, and the others still are" with scenarios {
+  with_tool(() => {
+    arguments = "-a 4294957665 -c 0 -m 18446702708879523839 a=1 b=2 zero=0:5 nil=0:1 -n 10^9"
+    expect section("OVERLAPS", arguments) == """
+      OVERLAPS
+      job           draws  safe draws
+      a     1,000,000,000     unknown  NOT CHECKED
+      b     1,000,000,000     unknown  NOT CHECKED
+      zero              5           0  OVERLAP: draw 1 is draw 1 of nil
+      nil               1           0  OVERLAP: draw 1 is draw 1 of zero
+      """
+  })
+}
+
+test "overlaps are left out for one job, or for jobs with no counts" with scenarios {
+  jobs = each("1 1", "1:5", "1 -n 5", "-n 5")
+  with_tool(() => {
+    outcome = run_command("report -a 5 -m 8 {jobs}")
+    expect outcome.exit_code == 0 and not outcome.stdout.contains("OVERLAP")
+  })
+}
+
 test "weak low digits are listed once for the jobs that share them" with scenarios {
   with_tool(() => {
     expect section("WEAK", "-a 21 -m 10^3 one=1 three=3 zero=0") == """

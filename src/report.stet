@@ -1,11 +1,12 @@
 // Puts the audit's findings into words.
 import big { Integer }
 import unicode
-import ./cycles { Cycle, Factored }
+import ./cycles { Cycle, Factored, Usage }
 import ./digits
 import ./extremes { is_longest }
 import ./generator { Generator }
 import ./numbers { with_commas }
+import ./overlaps
 import ./primes
 import ./relations { Relation }
 import ./whole
@@ -28,12 +29,10 @@ pub fn text(generator: Generator, jobs: [Job], draws: Integer?) -> Text {
   factored = Factored.new(generator)
   longest = extremes.longest(factored)
   traced = trace_jobs(factored, jobs, longest, draws)
-  sections = [
-    overview(factored, longest),
-    cycles_section(traced, longest),
-    digits_section(traced, factored),
-    planes_section(traced, generator.modulus),
-  ]
+  var sections: List<Text> = [overview(factored, longest), cycles_section(traced, longest)]
+  if overlaps_section(traced, factored) is some(section) { sections.push(section) }
+  sections.push(digits_section(traced, factored))
+  sections.push(planes_section(traced, generator.modulus))
   sections.join("\n")
 }
 
@@ -109,6 +108,32 @@ fn shortness(cycle: Cycle, longest: Cycle) -> Text? {
   }
 
   none
+}
+
+// There's none unless there are several jobs, and they have counts.
+fn overlaps_section(jobs: [TracedJob], factored: Factored) -> Text? {
+  if jobs.size < 2 { return none }
+  var usages = List<Usage>()
+  for job in jobs {
+    usages.push(Usage { cycle: job.cycle, draws: try job.draws })
+  }
+
+  var rows: List<List<Text>> = [["job", "draws", "safe draws"]]
+  for index, found in overlaps.find(factored, usages) {
+    rows.push([jobs[index].name, with_commas(usages[index].draws)] + overlap_cells(found, jobs))
+  }
+
+  "OVERLAPS\n" + unicode.format_table(rows, [:left, :right, :right])
+}
+
+fn overlap_cells(found: overlaps.Finding?, jobs: [TracedJob]) -> List<Text> {
+  finding = found else return ["unknown", "NOT CHECKED"]
+  shared = finding.overlap else return [with_commas(finding.safe_draws)]
+  [
+    with_commas(finding.safe_draws),
+    "OVERLAP: draw {with_commas(shared.draw)} is draw {with_commas(shared.other_draw)} of "
+      + jobs[shared.other].name,
+  ]
 }
 
 fn digits_section(jobs: [TracedJob], factored: Factored) -> Text {

@@ -67,6 +67,19 @@ def cycle_row(name, seed, values, modulus, longest, draws):
     return f"{name} {seed} {lead_in} {period:,} {'; '.join(warnings)}".strip()
 
 
+def overlap_row(name, values, counts):
+    start = f"{name} {counts[name]:,}"
+    own = values[name]
+    for draw in range(1, len(own)):
+        if own[draw] in own[1:draw]:
+            return f"{start} {draw - 1:,}"
+        for other in values:
+            if other != name and own[draw] in values[other][1 : counts[other] + 1]:
+                theirs = values[other].index(own[draw], 1)
+                note = f" OVERLAP: draw {draw:,} is draw {theirs:,} of {other}"
+                return f"{start} {draw - 1:,}" + (note if draw <= counts[name] else "")
+
+
 def digit_rows(values, modulus, bases):
     rows = []
     for base in bases:
@@ -181,14 +194,17 @@ def by_job(lines):
     return found
 
 
-def check_report(generator, seeds, draws):
+def check_report(generator, seeds, draws, own_counts=()):
+    """The last jobs get the counts of their own."""
     a, c, m = generator
     jobs = {f"task{index}": seed for index, seed in enumerate(seeds)}
     words = ["report", "-a", a, "-c", c, "-m", m, "-n", draws]
-    words += [f"{name}={seed}" for name, seed in jobs.items()]
+    own = dict(zip(reversed(jobs), own_counts))
+    counts = {name: own.get(name, draws) for name in jobs}
+    words += [f"{name}={jobs[name]}" + (f":{own[name]}" if name in own else "") for name in jobs]
     report = subprocess.check_output([os.environ["PROGRAM"], *map(str, words)], text=True)
     try:
-        overview, cycles, digits, planes = [
+        overview, cycles, overlaps, digits, planes = [
             squeezed(section.splitlines()) for section in report.split("\n\n")
         ]
         periods = [course(run(generator, seed, m + 1))[1] for seed in range(m)]
@@ -196,7 +212,12 @@ def check_report(generator, seeds, draws):
 
         values = {name: run(generator, seed, 2 * m + 8) for name, seed in jobs.items()}
         assert cycles == ["CYCLES", "job seed lead-in period"] + [
-            cycle_row(name, jobs[name], values[name], m, max(periods), draws) for name in jobs
+            cycle_row(name, jobs[name], values[name], m, max(periods), counts[name])
+            for name in jobs
+        ]
+
+        assert overlaps == ["OVERLAPS", "job draws safe draws"] + [
+            overlap_row(name, values, counts) for name in jobs
         ]
 
         assert digits[0] == "WEAK LOW DIGITS" and by_job(digits[1:]).keys() == jobs.keys()
@@ -217,6 +238,14 @@ for _ in range(300):
     seeds = [rng.choice([0, rng.randrange(m), rng.randrange(3 * m)]) for _ in range(3)]
     fresh = len(set(run(generator, seeds[0], m + 1)[1:]))
     check_report(generator, seeds, fresh + rng.randrange(2))
+
+# Short counts leave gaps between the jobs, and some jobs never leave their lead-ins.
+for _ in range(40):
+    m = rng.choice([rng.randrange(2, 200), 64, 91, 144, 200])
+    generator = (rng.randrange(m), rng.choice([0, rng.randrange(m)]), m)
+    seeds = [rng.randrange(m) for _ in range(6)]
+    counts = [rng.randint(1, rng.choice([3, 10, 30])) for _ in range(rng.randrange(7))]
+    check_report(generator, seeds, rng.randint(1, 4), counts)
 
 # These are on both sides of each condition for the merit's scale.
 for m in [2, 4, 8, 16, 24]:
