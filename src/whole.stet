@@ -21,6 +21,12 @@ pub fn is_same(left: Integer, right: Integer) -> Bool {
   left.compare(right) == 0
 }
 
+pub fn greater(left: Integer, right: Integer) -> Integer {
+  claim result.value() == max(left.value(), right.value())
+
+  if is_less(left, right) { right } else { left }
+}
+
 // Rounds down. The divisor has to be positive.
 pub fn quotient(number: Integer, divisor: Integer) -> Integer {
   claim divisor.value() > 0
