@@ -4,12 +4,13 @@ import cli
 import io
 import printf
 import system
-import ./cycles { Cycle }
+import ./cycles { Cycle, Factored, Usage }
 import ./extremes
 import ./generator { Generator }
 import ./numbers
 import ./plan_report
 import ./report
+import ./room { Room }
 import ./stretches
 import ./whole
 
@@ -25,7 +26,7 @@ data Options {
 
 type Command =
   | report(seeds: List<Text>, Report)  // audit each SEED or JOB=SEED, or else the best seed
-  | space(Space)                       // suggest seeds whose stretches don't overlap
+  | space(kept: List<Text>, Space)     // suggest seeds that avoid each other and any kept jobs
 
 data Report {
   draws: Text?,  // how many values a job draws, unless it has its own count
@@ -41,8 +42,8 @@ Options is cli.Cli {
 }
 
 data Space {
-  jobs: Text,   // how many jobs need a seed
-  draws: Text,  // how many values each job draws
+  jobs: Text,   // how many new jobs need a seed
+  draws: Text,  // how many values each new job draws
   seed: Text?,  // share out this seed's cycle, in place of the longest one
 }
 
@@ -51,7 +52,7 @@ Space is cli.Cli {
 }
 
 // The ways that a run can fail. Each one holds the message for the user.
-type Failure = refused(Text) | bad_input(Text) | write_failed(Text)
+type Failure = refused(Text) | unchecked(Text) | bad_input(Text) | write_failed(Text)
 
 fn read_number(what: Str, text: Str) -> Integer {
   numbers.parse(text) catch e {
@@ -171,6 +172,21 @@ fn run_report(generator: Generator, seeds: [Text], options: Report) {
   print(add => add(report.text(generator, jobs, draws)))
 }
 
+data KeptJob { name: Text, seed: Integer, draws: Integer }
+
+// --draws is for the new jobs, so a kept one has to have its own count.
+fn read_kept_jobs(typed: [Text]) -> List<KeptJob> {
+  var kept = List<KeptJob>()
+  for job in read_jobs(typed) {
+    draws = job.draws else fail Failure.bad_input(
+      "{job.name} is kept, so it needs its own number of draws. Write SEED:DRAWS"
+    )
+    kept.push(KeptJob { name: job.name, seed: job.seed, draws })
+  }
+
+  kept
+}
+
 // These are the jobs and the draws that were asked for, on the given seed's cycle or the longest.
 spec fn is_requested(options: Space, cycle: Cycle, jobs: Int, draws: Integer) -> Bool {
   is_count_of(jobs, options.jobs)
@@ -182,16 +198,18 @@ spec fn is_requested(options: Space, cycle: Cycle, jobs: Int, draws: Integer) ->
     }
 }
 
-fn run_space(generator: Generator, options: Space) {
+fn run_space(generator: Generator, kept: [Text], options: Space) {
   claim before plan_report.write(plan, _) {
-    plan.cycle.generator == generator and is_requested(options, plan.cycle, plan.jobs, plan.draws)
+    plan.room.cycle.generator == generator
+      and is_requested(options, plan.room.cycle, plan.jobs, plan.draws)
   }
 
-  // A request that fits is never refused. With no seed, that's one that fits any cycle at all.
-  claim before plan_report.refusal(cycle, jobs, draws) {
-    cycle.generator == generator
-      and is_requested(options, cycle, jobs, draws)
-      and jobs * draws.value() > cycle.period.value()
+  // A request that fits is never refused. With no seed and no kept jobs, that's one that fits any
+  // cycle at all.
+  claim before plan_report.refusal(room, jobs, draws) {
+    room.cycle.generator == generator
+      and is_requested(options, room.cycle, jobs, draws)
+      and not room.fits(jobs, draws.value())
   }
 
   claim if fails :refused(_) { plan_report.refusal called }
@@ -200,10 +218,18 @@ fn run_space(generator: Generator, options: Space) {
   jobs = read_job_count(options.jobs)
   draws = read_count("--draws", options.draws)
   seed = if options.seed is some(text) { read_seed("--seed", text) } else { none }
-  factored = cycles.Factored.new(generator)
+  kept_jobs = read_kept_jobs(kept)
+  factored = Factored.new(generator)
   cycle = if seed is some(given) { factored.cycle(given) } else { extremes.longest(factored) }
-  plan = stretches.plan(cycle, jobs, draws)
-    else fail Failure.refused(plan_report.refusal(cycle, jobs, draws))
+  usages = kept_jobs.map(job => Usage { cycle: factored.cycle(job.seed), draws: job.draws })
+  room = Room.new(factored, cycle, usages) catch e {
+    fail Failure.unchecked(
+      "refused: can't check {kept_jobs[e.job].name}, since its period has a prime factor above 10^13"
+    )
+  }
+
+  plan = stretches.plan(room, jobs, draws)
+    else fail Failure.refused(plan_report.refusal(room, jobs, draws))
   print(add => plan_report.write(plan, add))
 }
 
@@ -215,12 +241,12 @@ fn print(write: fn(fn([u8]) fails io.Error) fails io.Error) {
 
 fn run(options: Options) {
   claim before run_report(generator, _, _) { is_as_typed(generator, options) }
-  claim before run_space(generator, _) { is_as_typed(generator, options) }
+  claim before run_space(generator, _, _) { is_as_typed(generator, options) }
 
   generator = read_generator(options)
   match options.command {
     :report(seeds, report_options) => run_report(generator, seeds, report_options)
-    :space(space_options) => run_space(generator, space_options)
+    :space(kept, space_options) => run_space(generator, kept, space_options)
   }
 }
 
@@ -236,7 +262,7 @@ fn main() -> u8 {
   options = cli.read<Options>("lcg-audit") catch e { return cli.report(e) }
   run(options) catch failure {
     return match failure {
-      :refused(message) => report_error(1, message)
+      :refused(message) | :unchecked(message) => report_error(1, message)
       :bad_input(message) => report_error(2, message)
       :write_failed(message) => report_error(3, message)
     }

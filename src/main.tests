@@ -77,6 +77,7 @@ test "a number means the same in every notation, wherever it's given" (number: S
   command = each(
     "report -a # -c # -m #+999 -n # # pay=# #:# tax=#:#",
     "space -a # -c # -m #+999 -j # -n # -s #",
+    "space -a # -c # -m #+999 -j 1 -n 1 #:# pay=1:#",
   )
   notation =
     each("0x{number.hex(1)}", "0o{number.to_radix(8, 1)}", "{number}^1", "2^6-{64 - number}")
@@ -119,6 +120,8 @@ test "a leading zero is refused wherever a number goes" with scenarios {
     ("--jobs", "space -a 5 -m 8 -j # -n 1"),
     ("--draws", "space -a 5 -m 8 -j 1 -n #"),
     ("--seed", "space -a 5 -m 8 -j 1 -n 1 -s #"),
+    ("the seed of job 1", "space -a 5 -m 8 -j 1 -n 1 #:1"),
+    ("the number of draws of job 1", "space -a 5 -m 8 -j 1 -n 1 1:#"),
   )
   with_tool(() => {
     for number in ["013", "1+013", "'99 - 013'", "013^2", "2^013"] {
@@ -600,6 +603,113 @@ test "a refusal mentions crowding only if the most that it names would be crowde
 
     // Even one draw each would get the whole share of 5 here.
     expect run_command("space -a 1 -c 1 -m 36 -j 7 -n 6").stderr.ends_with("can be is 5\n")
+  })
+}
+
+test "new jobs fit around kept ones, which may overlap or be on other cycles" with scenarios {
+  with_tool(() => {
+    expected = """
+      Generator: x -> (65539 x + 0) mod 2147483648
+      Cycle: 536,870,912, from seed 1
+      Free of kept jobs: 508,446,275
+      Draws asked for each job: 10,000,000
+      Draws that are safe for each job: 33,824,745
+
+      job  seed
+        1  833727139
+        2  2052666817
+        3  1312237451
+        4  2086866361
+        5  417738035
+        6  581301745
+        7  2120676763
+        8  331245643
+        9  1336208635
+      """
+    kept = "pay=1:10^7 tax=19:10^7 ship=17:10^7 odd=5:10^9 9:10^6"
+    expect run_command("space -a 65539 -c 0 -m 2^31 -j 9 -n 10^7 {kept}")
+      == CommandResult { stdout: expected + "\n" }
+  })
+}
+
+test "a kept job's lead-in takes no room, and one new job can be crowded" with scenarios {
+  with_tool(() => {
+    expected = """
+      Generator: x -> (6 x + 1) mod 400
+      Cycle: 25, from seed 3
+      Free of kept jobs: 23
+      Draws asked for each job: 20
+      Draws that are safe for each job: 21
+      CROWDED: the jobs may draw related values in step. To avoid it, keep --draws to 14
+
+      job  seed
+        1  259
+      """
+    expect run_command("space -a 6 -c 1 -m 400 -s 3 -j 1 -n 20 2:5 4:3")
+      == CommandResult { stdout: expected + "\n" }
+  })
+}
+
+// This counts up, so the free runs are 1 to 4, 6 to 9, and 11 to 19.
+test "the longest run is filled first, from its end, and then the one that ends lower"
+    with scenarios {
+  kept = each("19:1 4:1 9:1", "9:1 4:1 19:1")
+  with_tool(() => {
+    expect run_command("space -a 1 -c 1 -m 20 -s 7 -j 3 -n 3 {kept}").stdout
+      .ends_with("safe for each job: 3\n\njob  seed\n  1  16\n  2  13\n  3  1\n")
+  })
+}
+
+test "kept jobs that never draw from the cycle change nothing else" with scenarios {
+  request = each("-j 1 -n 4", "-j 2 -n 1", "-j 2 -n 3", "-j 5 -n 1")
+  with_tool(() => {
+    alone = run_command("space -a 2 -m 20 {request}")
+    stdout = alone.stdout.replace("Draws asked", "Free of kept jobs: 4\nDraws asked")
+    expect run_command("space -a 2 -m 20 {request} still=0:9 brief=1:1")
+      == CommandResult { ..alone, stdout }
+  })
+}
+
+fn in_the_way(seed: Int, advice: Str) -> CommandResult {
+  CommandResult {
+    exit_code: 1,
+    stderr: "lcg-audit: refused: kept jobs are in the way, and the request doesn't fit between "
+      + "them on the cycle from seed {seed}. {advice}\n",
+  }
+}
+
+test "a refusal says that kept jobs are in the way" with scenarios {
+  with_tool(() => {
+    expect run_command("space -a 69069 -c 1 -m 2^32 -j 2 -n 2000000000 a=1:10^6 b=2:10^6 c=3:10^6")
+      == in_the_way(0, "The most that --draws can be is 1654771653, or 1022705125 without crowding")
+    expect run_command("space -a 5 -c 1 -m 16 -j 3 -n 1 0:14")
+      == in_the_way(0, "There's no room for even one draw each")
+
+    // The cycle from seed 5 is as long, and is free.
+    expect run_command("space -a 65539 -m 2^31 -j 1 -n 1 1:10^30")
+      == in_the_way(1, "There's no room for even one draw each")
+  })
+}
+
+test "a job that can't be checked can't be kept, whatever its cycle" with scenarios {
+  seed = each(0, 1)
+  with_tool(() => {
+    expect run_command("space -a 4294957665 -m 18446702708879523839 -s {seed} -j 1 -n 1 0:1 a=1:1")
+      == CommandResult {
+        exit_code: 1,
+        stderr: "lcg-audit: refused: can't check a, since its period has a prime factor above 10^13\n",
+      }
+  })
+}
+
+test "kept jobs are checked" with scenarios {
+  with_tool(() => {
+    expect run_command("space -a 5 -m 8 -j 1 -n 1 1:1 3")
+      == bad_input("job 2 is kept, so it needs its own number of draws. Write SEED:DRAWS")
+    expect run_command("space -a 5 -m 8 -j 1 -n 1 pay=1:1 pay=3:1")
+      == bad_input("the job name \"pay\" is used twice")
+    expect run_command("space -a 5 -m 8 -j 1 -n 1 pay=1:0")
+      == bad_input("the number of draws of pay has to be at least 1")
   })
 }
 

@@ -15,6 +15,12 @@ pub type Room {
   pub readonly runs: List<Run>?,
 }
 
+// There's room for this many separate stretches of this length.
+pub spec fn Room.fits(self, jobs: Int, length: Int) -> Bool {
+  runs = @runs else return jobs * length <= @cycle.period.value()
+  length <= 0 or jobs <= runs.sum(run => run.length.value().floor_div(length))
+}
+
 // The kept job at this index can't be located.
 pub data Unchecked { job: Int }
 

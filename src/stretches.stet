@@ -1,25 +1,32 @@
-// Shares out a cycle among jobs, so that no two of them ever draw the same value.
+// Shares out a cycle among jobs, so that none draws the same value as another, or as a kept job.
 part proofs/stretches
 
 import big { Integer }
-import ./cycles { Cycle }
+import ./room { Room }
 import ./whole
 
-// Each job's seed is `spacing` steps after the one before. The first is where the cycle begins, so
-// no job draws from the lead-in.
+// Each job's stretch has `spacing` values, and its seed is on the cycle, so no job draws from the
+// lead-in.
 pub type Plan {
-  pub readonly cycle: Cycle,
+  pub readonly room: Room,
   pub readonly jobs: Int,
   pub readonly draws: Integer,
   pub readonly spacing: Integer,
   roomy_spacing: Integer,  // The spacing that one draw each would get.
+  blocks: List<Block>,
 }
   claim 1 <= @draws.value() <= @spacing.value()
-  claim @jobs >= 1 and @jobs * @spacing.value() <= @cycle.period.value()
+  claim @jobs >= 1 and @jobs * @spacing.value() <= @room.cycle.period.value()
+
+// The jobs in `first_job..end_job` have their stretches side by side. The first one's seed is
+// `start` steps after the cycle's, and each other's is `stride` steps from the one before.
+data Block { first_job: Int, end_job: Int, start: Integer, stride: Integer }
 
 // Jobs are numbered from 0.
 pub spec fn Plan.seed_of(self, job: Int) -> Int {
-  @cycle.generator.after(@cycle.seed.value(), @cycle.lead_in + job * @spacing.value())
+  block = @blocks.first_where(block => block.first_job <= job < block.end_job) else return 0
+  steps = block.start.value() + (job - block.first_job) * block.stride.value()
+  @room.cycle.generator.after(@room.cycle.seed.value(), steps)
 }
 
 // No value is drawn twice, by one job or by two, even if each job runs on for the whole spacing.
@@ -28,8 +35,8 @@ pub proof fn no_value_is_drawn_twice(plan: Plan, job: Int, draw: Int, other: Int
   require 0 <= job < plan.jobs, 1 <= draw <= plan.spacing.value()
   require 0 <= other < plan.jobs, 1 <= other_draw <= plan.spacing.value()
   require job != other or draw != other_draw
-  claim plan.cycle.generator.after(plan.seed_of(job), draw)
-    != plan.cycle.generator.after(plan.seed_of(other), other_draw)
+  claim plan.room.cycle.generator.after(plan.seed_of(job), draw)
+    != plan.room.cycle.generator.after(plan.seed_of(other), other_draw)
 
   if job < other or (job == other and draw < other_draw) {
     later_draw_differs(plan, job, draw, other, other_draw)
@@ -38,13 +45,13 @@ pub proof fn no_value_is_drawn_twice(plan: Plan, job: Int, draw: Int, other: Int
   }
 }
 
-// A plan is crowded just when several jobs ask for more than the safe draws of `--draws 1`, and
-// then that's the number that it advises.
-pub proof fn crowding_is_exact(cycle: Cycle, jobs: Int, draws: Integer) {
+// A plan is crowded just when several jobs, or one that kept jobs are in the way of, ask for more
+// than the safe draws of `--draws 1`, and then that's the number that it advises.
+pub proof fn crowding_is_exact(room: Room, jobs: Int, draws: Integer) {
   require jobs >= 1, draws.value() >= 1
-  claim if plan(cycle, jobs, draws) is some(asked) {
-    plan(cycle, jobs, whole.of(1)) is some(for_one)
-      and if jobs >= 2 and draws.value() > for_one.spacing.value() {
+  claim if plan(room, jobs, draws) is some(asked) {
+    plan(room, jobs, whole.of(1)) is some(for_one)
+      and if (jobs >= 2 or room.runs is not none) and draws.value() > for_one.spacing.value() {
         asked.draws_to_avoid_crowding() == for_one.spacing
       } else {
         asked.draws_to_avoid_crowding() is none
@@ -52,48 +59,75 @@ pub proof fn crowding_is_exact(cycle: Cycle, jobs: Int, draws: Integer) {
   }
 }
 
-// Several jobs that get no warning have just the seeds that `--draws 1` would get.
-pub proof fn unwarned_seeds_are_roomy(cycle: Cycle, jobs: Int, draws: Integer, job: Int) {
-  require jobs >= 2, draws.value() >= 1, 0 <= job < jobs
-  claim if plan(cycle, jobs, draws) is some(asked) and asked.draws_to_avoid_crowding() is none {
-    plan(cycle, jobs, whole.of(1)) is some(for_one) and asked.seed_of(job) == for_one.seed_of(job)
+// Jobs that could have been crowded, but get no warning, have just the seeds that `--draws 1` would
+// get.
+pub proof fn unwarned_seeds_are_roomy(room: Room, jobs: Int, draws: Integer, job: Int) {
+  require jobs >= 2 or room.runs is not none, draws.value() >= 1, 0 <= job < jobs
+  claim if plan(room, jobs, draws) is some(asked) and asked.draws_to_avoid_crowding() is none {
+    plan(room, jobs, whole.of(1)) is some(for_one) and asked.seed_of(job) == for_one.seed_of(job)
   }
 }
 
 // Asking for the draws that a crowded plan advises is always granted, and never crowded.
-pub proof fn advice_avoids_crowding(cycle: Cycle, jobs: Int, draws: Integer) {
+pub proof fn advice_avoids_crowding(room: Room, jobs: Int, draws: Integer) {
   require jobs >= 1, draws.value() >= 1
-  claim if plan(cycle, jobs, draws)?.draws_to_avoid_crowding() is some(fewer) {
-    plan(cycle, jobs, fewer) is some(advised) and advised.draws_to_avoid_crowding() is none
+  claim if plan(room, jobs, draws)?.draws_to_avoid_crowding() is some(fewer) {
+    plan(room, jobs, fewer) is some(advised) and advised.draws_to_avoid_crowding() is none
   }
 }
 
 // Returns none if the request is too large.
-pub fn plan(cycle: Cycle, jobs: Int, draws: Integer) -> Plan? {
+pub fn plan(room: Room, jobs: Int, draws: Integer) -> Plan? {
   proved require jobs >= 1, draws.value() >= 1
 
-  // A request is refused if it needs more values than the cycle has, and otherwise it's granted.
-  claim (result is none) == (jobs * draws.value() > cycle.period.value())
+  // A request is granted if its stretches fit, and otherwise it's refused.
+  claim (result is not none) == room.fits(jobs, draws.value())
   claim if result is some(granted) {
-    granted.cycle == cycle and granted.jobs == jobs and granted.draws == draws
+    granted.room == room and granted.jobs == jobs and granted.draws == draws
   }
 
-  widest = whole.quotient(cycle.period, whole.of(jobs))
+  widest = room.share(jobs)
   if whole.is_less(widest, draws) { return none }
-  roomy_spacing = choose_spacing(whole.of(1), widest, cycle.period)
+  roomy_spacing = choose_spacing(whole.of(1), widest, room.cycle.period)
   spacing = if whole.is_less(roomy_spacing, draws) {
-    choose_spacing(draws, widest, cycle.period)
+    choose_spacing(draws, widest, room.cycle.period)
   } else {
     roomy_spacing
   }
 
-  Plan { cycle, jobs, draws, spacing, roomy_spacing }
+  Plan { room, jobs, draws, spacing, roomy_spacing, blocks: lay_out(room, jobs, widest, spacing) }
 }
 
-// A plan is crowded if its draws push several jobs toward equal shares, where they may draw related
-// values in step. For such a plan, this returns the most draws that would avoid it.
+// With a whole cycle, the first job starts where it begins. A free run is filled from its end,
+// which leaves the slack to the kept job before it.
+fn lay_out(room: Room, jobs: Int, widest: Integer, spacing: Integer) -> List<Block> {
+  runs = room.runs else return [
+    Block { first_job: 0, end_job: jobs, start: whole.of(room.cycle.lead_in), stride: spacing },
+  ]
+
+  var blocks = List<Block>(), first_job = 0
+  for run in runs {
+    if first_job == jobs { break }
+    held = whole.quotient(run.length, widest)
+    end_job = if held.to_int() is some(count) and count < jobs - first_job {
+      first_job + count
+    } else {
+      jobs
+    }
+
+    blocks.push(Block { first_job, end_job, start: run.last.sub(spacing), stride: spacing.neg() })
+    first_job = end_job
+  }
+
+  blocks
+}
+
+// A plan is crowded if its draws push jobs toward equal shares, where they may draw related
+// values in step. One job can only be crowded by kept ones. For such a plan, this returns the most
+// draws that would avoid it.
 pub fn Plan.draws_to_avoid_crowding(self) -> Integer? {
-  if @jobs >= 2 and whole.is_less(@roomy_spacing, @draws) { @roomy_spacing } else { none }
+  has_company = @jobs >= 2 or @room.runs is not none
+  if has_company and whole.is_less(@roomy_spacing, @draws) { @roomy_spacing } else { none }
 }
 
 // Equal shares would be the obvious choice, and a bad one: modulo a power of two, values that are
@@ -122,16 +156,20 @@ pub fn Plan.seeds(self, first: Int, end: Int) -> List<Integer> {
   claim result.size == end - first
   claim every index, seed in result { seed.value() == @seed_of(first + index) }
 
-  generator = @cycle.generator
-  stride = generator.leap(@spacing)
+  (cycle, generator) = (@room.cycle, @room.cycle.generator)
   var seeds = List<Integer>()
-  var seed = generator.jump(@cycle.seed, @spacing.mul_int(first).add_int(@cycle.lead_in))
-  for job in first..end {
-    invariant seeds.size == job - first and seed.value() == @seed_of(job)
+  for block in @blocks {
+    (from, to) = (max(first, block.first_job), min(end, block.end_job))
+    if from >= to { continue }
 
-    seeds.push(seed)
-    seed = stride.next(seed)
-    proof next_seed(self, job)
+    // Going back is the same as going on round the rest of the cycle.
+    stride = generator.leap(whole.remainder(block.stride, cycle.period))
+    var seed =
+      generator.jump(cycle.seed, block.start.add(block.stride.mul_int(from - block.first_job)))
+    for _ in from..to {
+      seeds.push(seed)
+      seed = stride.next(seed)
+    }
   }
 
   seeds
