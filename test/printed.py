@@ -44,11 +44,14 @@ def check_relations(report, generator, seed, count):
         assert len(sums) <= int(planes.replace(",", "")), report
 
 
-def spacing(period, jobs, draws):
+def spacing_within(share, period, draws):
     """The rule in NOTES.md."""
-    share = period // jobs
     start = max(draws, int(share * (math.sqrt(5) - 1) / 2))
     return next((gap for gap in range(start, share + 1) if math.gcd(gap, period) == 1), start)
+
+
+def spacing(period, jobs, draws):
+    return spacing_within(period // jobs, period, draws)
 
 
 def is_crowded(period, jobs, draws):
@@ -89,6 +92,61 @@ def check_stretches(generator, seed, jobs, period):
         assert len(drawn) == jobs * safe, plan
 
 
+def free_runs(cycle, taken):
+    """Each run comes with the taken value before it, and they're in the order to fill them."""
+    start = next(at for at, value in enumerate(cycle) if value in taken)
+    runs = []
+    for value in cycle[start:] + cycle[:start]:
+        if value in taken:
+            runs.append([value])
+        else:
+            runs[-1].append(value)
+    return sorted(runs, key=lambda run: (-len(run), run[-1]))
+
+
+def check_kept(generator, seed, jobs, kept):
+    lead_in, period = walk(generator, seed)
+    cycle = values(generator, seed, lead_in + period)[lead_in:]
+    taken = {value for start, count in kept for value in values(generator, start, count + 1)[1:]}
+    free = f"Free of kept jobs: {len(set(cycle) - taken):,}"
+    request = ["space", "-j", jobs, "-s", seed]
+    operands = [f"{start}:{count}" for start, count in kept]
+    if taken.isdisjoint(cycle):
+        for asked in [max(period // jobs, 1), period // jobs + 1]:
+            alone = audit(generator, *request, "-n", asked)
+            around = audit(generator, *request, "-n", asked, *operands)
+            assert around.stdout == alone.stdout.replace("Draws asked", f"{free}\nDraws asked")
+            assert (around.returncode, around.stderr) == (alone.returncode, alone.stderr)
+        return
+
+    runs = free_runs(cycle, taken)
+    lengths = [len(run) - 1 for run in runs]
+    share = max((w for w in range(1, period) if sum(n // w for n in lengths) >= jobs), default=0)
+    roomy = spacing_within(share, period, 1)
+    advice = f"can be is {share}" + (f", or {roomy} without crowding" if share > roomy else "")
+    refusal = audit(generator, *request, "-n", share + 1, *operands)
+    assert (refusal.returncode, refusal.stdout) == (1, ""), refusal
+    assert "kept jobs are in the way" in refusal.stderr, refusal
+    assert (advice + "\n" if share else "no room") in refusal.stderr, refusal
+    for asked in {1, roomy, roomy + 1, share} & set(range(1, share + 1)):
+        safe = spacing_within(share, period, asked)
+        seeds = [run[-1 - (k + 1) * safe] for run in runs for k in range((len(run) - 1) // share)]
+        warning = "CROWDED: the jobs may draw related values in step. To avoid it, keep --draws to"
+        granted = audit(generator, *request, "-n", asked, *operands)
+        assert granted.returncode == 0 and granted.stdout.splitlines()[1:] == [
+            f"Cycle: {period:,}, from seed {seed}",
+            free,
+            f"Draws asked for each job: {asked:,}",
+            f"Draws that are safe for each job: {safe:,}",
+            *([f"{warning} {roomy}"] if asked > roomy else []),
+            "",
+            "job  seed",
+            *[f"{job:3}  {start}" for job, start in enumerate(seeds[:jobs], 1)],
+        ], granted
+        drawn = {value for start in seeds[:jobs] for value in values(generator, start, safe + 1)[1:]}
+        assert len(drawn - taken) == jobs * safe, granted
+
+
 rng = random.Random(1)
 for _ in range(300):
     m = rng.choice([rng.randrange(2, 30), rng.randrange(2, 5000), 2**12, 10**4, 2**3 * 3**4 * 7])
@@ -114,3 +172,13 @@ for m in [2**31 - 1, 2**48, 10**20, 2**64 - 59, 2**128]:
 
 # A plan that's printed in several pieces.
 check_stretches((69069, 1, 2**16), 0, 10_000, 2**16)
+
+for _ in range(500):
+    m = rng.choice([rng.randrange(2, 60), rng.randrange(2, 2000), 2**8, 400, 7 * 13 * 19])
+    generator = (rng.randrange(m), rng.choice([0, rng.randrange(m)]), m)
+    seed = rng.randrange(m)
+    # Most of the kept jobs are on the chosen seed's own sequence.
+    starts = values(generator, seed, m) * 2 + list(range(m))
+    longest = rng.choice([1, 5, walk(generator, seed)[1] // 3 + 1, m])
+    kept = [(rng.choice(starts), rng.randint(1, longest)) for _ in range(rng.randint(1, 6))]
+    check_kept(generator, seed, rng.randint(1, 9), kept)
