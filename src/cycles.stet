@@ -18,6 +18,7 @@ pub type Cycle {
   // The period is the smallest true one, and the lead-in is counted separately.
   claim periods.is_exact(@generator, @seed.value(), @lead_in, @period.value())
   claim @generator.holds(@seed.value()), whole.are_prime(@period_primes)
+  claim whole.product_of(@period_primes) == @period.value()
 
 // What a job draws. Its first draw is the value after the seed.
 pub spec fn Cycle.draw(self, number: Int) -> Int { @generator.after(@seed.value(), number) }

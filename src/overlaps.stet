@@ -18,6 +18,8 @@ pub data Finding {
 
 // Gives each job's finding, or none if it can't be checked.
 pub fn find(factored: Factored, jobs: [Usage]) -> List<Finding?> {
+  proved require every job in jobs { job.cycle.generator == factored.generator }
+
   located = places.locate(factored, jobs.map(job => job.cycle))
   var spans = List<Span>()
   for index, job in jobs {

@@ -4,31 +4,123 @@
 // on it a digit at a time, from the lowest, with each of the modulus's primes as a digit's base. A
 // walker only moves by laps that bring its lower digits back, and lap by lap, its next digit
 // follows a generator whose modulus is that prime.
+part proofs/places
+
 import big { Integer }
 import ./cycles { Cycle, Factored }
-import ./generator { Generator }
+import ./generator { Generator, Position }
 import ./leaders { Leaders }
 import ./logarithms
+import ./periods
 import ./whole
 
 // A seed's first draw on its cycle is `position` steps after the landmark. Among seeds that were
 // located together, those with the same cycle have the same landmark.
 pub data Place { landmark: Integer, position: Integer }
 
+// How many steps after the landmark this draw's value is. It has to be a draw on the cycle.
+pub spec fn Place.of_draw(self, course: Cycle, draw: Int) -> Int {
+  (@position.value() + draw - course.lead_in_draws() - 1).floor_mod(course.period.value())
+}
+
+pub spec fn is_within_limit(course: Cycle) -> Bool {
+  every prime in course.period_primes { prime.value() <= 10_000_000_000_000 }
+}
+
+// Each seed has a place if it's within the limit, and no cycle has two landmarks.
+pub spec fn are_located(generator: Generator, courses: [Cycle], located: [Place?]) -> Bool {
+  located.size == courses.size
+    and every index, course in courses {
+      course.generator == generator
+        and (located[index] is not none) == is_within_limit(course)
+        and if located[index] is some(place) { is_place(course, place) }
+    }
+    and every first in located {
+      every second in located {
+        if first is some(place) and second is some(other) {
+          agree(
+            generator,
+            place.landmark.value(),
+            other.landmark.value(),
+            generator.modulus.value(),
+          )
+        }
+      }
+    }
+}
+
+// Two draws on cycles have the same value exactly when they're at the same place.
+pub proof fn places_are_exact(
+  generator: Generator,
+  courses: [Cycle],
+  located: [Place?],
+  own: Int,
+  draw: Int,
+  other: Int,
+  other_draw: Int,
+) {
+  require are_located(generator, courses, located),
+    0 <= own < courses.size,
+    0 <= other < courses.size
+  require draw > courses[own].lead_in_draws(), other_draw > courses[other].lead_in_draws()
+  claim if located[own] is some(place) {
+    (courses[own].draw(draw) == courses[other].draw(other_draw))
+      == (located[other] is some(other_place)
+        and place.landmark == other_place.landmark
+        and place.of_draw(courses[own], draw) == other_place.of_draw(courses[other], other_draw))
+  }
+
+  if located[own] is some(place) {
+    if located[other] is some(other_place) {
+      compare_places(courses[own], place, draw, courses[other], other_place, other_draw)
+    } else if courses[own].draw(draw) == courses[other].draw(other_draw) {
+      shares_the_limit(courses[own], draw, courses[other], other_draw)
+    }
+  }
+}
+
 // Seeds with the same cycle have the same period, so either all of them can be located or none can.
-fn can_locate(cycle: Cycle) -> Bool {
-  cycle.period_primes.all(prime => not whole.is_less(whole.of(logarithms.max_prime), prime))
+fn can_locate(course: Cycle) -> Bool {
+  claim result == is_within_limit(course)
+
+  course.period_primes.all(prime => not whole.is_less(whole.of(logarithms.max_prime), prime))
 }
 
 // Gives each seed's place, or none if it can't be located.
 pub fn locate(factored: Factored, courses: [Cycle]) -> List<Place?> {
+  proved require every course in courses { course.generator == factored.generator }
+  claim are_located(factored.generator, courses, result)
+
   var walkers = courses.map(course => Walker.new(course))
   var leaders = Leaders.new(), weight = whole.of(1)
-  for prime in factored.modulus_primes {
-    for edit entry in walkers {
-      if edit entry is some(walker) { walker.settle_digit(weight, prime, edit leaders) }
+  for done, prime in factored.modulus_primes {
+    invariant weight.value() == whole.product_of(factored.modulus_primes[..done])
+    invariant are_walkers_of(factored.generator, courses, walkers)
+    invariant are_settled(factored.generator, walkers, weight.value())
+
+    proof whole.prefix_divides(factored.modulus_primes, done + 1)
+    spec before = walkers
+    for index in 0..walkers.size {
+      invariant are_walkers_of(factored.generator, courses, walkers)
+      invariant every later in index..walkers.size { walkers[later] == before[later] }
+      invariant every earlier in 0..index {
+        if before[earlier] is some(was) and walkers[earlier] is some(now) {
+          has_settled(was, now, weight.value(), prime.value(), leaders)
+        }
+      }
+
+      if edit walkers[index] is some(walker) { walker.settle_digit(weight, prime, edit leaders) }
     }
 
+    proof all_settle(
+      factored.generator,
+      courses,
+      before,
+      walkers,
+      weight.value(),
+      prime.value(),
+      leaders,
+    )
     weight = weight.mul(prime)
   }
 
@@ -42,8 +134,14 @@ type Walker {
   lap: Integer,     // The fewest steps that bring the settled digits back.
   leap: Generator,  // This takes a lap at once.
 }
+  claim @walked.value() >= 0,
+    @value.value() == @course.draw(@course.lead_in_draws() + 1 + @walked.value())
+  claim @lap.value() >= 1, @course.generator.is_leap(@leap, @lap.value())
 
 fn Walker.new(course: Cycle) -> Walker? {
+  claim (result is not none) == is_within_limit(course)
+  claim if result is some(walker) { walker.course == course and walker.lap.value() == 1 }
+
   if not can_locate(course) { return none }
   Walker {
     course,
@@ -56,8 +154,21 @@ fn Walker.new(course: Cycle) -> Walker? {
 
 // Moves on by whole laps, until the digit with this weight is the leader of those that it can be.
 fn Walker.settle_digit(edit self, weight: Integer, prime: Integer, edit leaders: Leaders) {
+  proved require is_digit_place(@course.generator, weight.value(), prime.value())
+  proved require is_lap(@course.generator, @value.value(), weight.value(), @lap.value())
+  claim @course == old @course and leaders.extends(old leaders)
+  claim has_settled(old self, self, weight.value(), prime.value(), leaders)
+
   digits = digit_generator(@leap, whole.remainder(@value, weight), weight, prime)
   route = leaders.route(digits, digit_of(@value, weight, prime), @course.period_primes)
+  proof follows_route(
+    self,
+    digits,
+    weight.value(),
+    prime.value(),
+    route.steps.value(),
+    route.period.value(),
+  )
   @value = @leap.jump(@value, route.steps)
   @walked = @walked.add(@lap.mul(route.steps))
   @lap = @lap.mul(route.period)
@@ -65,10 +176,15 @@ fn Walker.settle_digit(edit self, weight: Integer, prime: Integer, edit leaders:
 }
 
 fn Walker.place(self) -> Place {
+  claim result.landmark == @value and is_place(@course, result)
+
+  proof landmark_leads_back(@course, @walked.value())
   Place { landmark: @value, position: whole.remainder(@walked.neg(), @course.period) }
 }
 
 fn digit_of(value: Integer, weight: Integer, prime: Integer) -> Integer {
+  claim result.value() == digit_at(value.value(), weight.value(), prime.value())
+
   whole.remainder(whole.quotient(value, weight), prime)
 }
 
@@ -79,6 +195,8 @@ fn digit_generator(
   weight: Integer,
   prime: Integer,
 ) -> Generator {
+  claim is_digit_generator(result, leap, settled.value(), weight.value(), prime.value())
+
   Generator.new(leap.multiplier, whole.quotient(leap.next(settled), weight), prime) catch _ {
     panic("a prime is at least 2")
   }

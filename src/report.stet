@@ -112,6 +112,8 @@ fn shortness(cycle: Cycle, longest: Cycle) -> Text? {
 
 // There's none unless there are several jobs, and they have counts.
 fn overlaps_section(jobs: [TracedJob], factored: Factored) -> Text? {
+  proved require every job in jobs { job.cycle.generator == factored.generator }
+
   if jobs.size < 2 { return none }
   var usages = List<Usage>()
   for job in jobs {

@@ -25,6 +25,9 @@ pub spec fn Room.fits(self, jobs: Int, length: Int) -> Bool {
 pub data Unchecked { job: Int }
 
 pub fn Room.new(factored: Factored, cycle: Cycle, kept: [Usage]) -> Room {
+  proved require cycle.generator == factored.generator
+  proved require every job in kept { job.cycle.generator == factored.generator }
+
   if kept.is_empty() { return Room { cycle, kept, runs: none } }
   located = places.locate(factored, kept.map(job => job.cycle) + [cycle])
   var arcs = List<Arc>()

@@ -89,6 +89,10 @@ pub fn gcd(left: Integer, right: Integer) -> Integer {
 
 // None of the numbers may be negative.
 pub fn pow_mod(base: Integer, exponent: Integer, modulus: Integer) -> Integer {
+  claim if base.value() >= 0 and exponent.value() >= 0 and modulus.value() > 0 {
+    result.value() == big.power(base.value(), exponent.value()).floor_mod(modulus.value())
+  }
+
   power = big.pow_mod(base.magnitude, exponent.magnitude, modulus.magnitude)
     else panic("the modulus isn't 0")
   power.to_integer()

@@ -74,3 +74,22 @@ proof fn cycle_is_exact(generator: Generator, seed: Int, lead_in: Int, period: I
     }
   }
 }
+
+pub proof fn Cycle.draws_match(self, draw: Int, other: Int) {
+  require draw >= 0, other >= 0
+  claim (@draw(draw) == @draw(other))
+    == (draw == other
+      or (min(draw, other) >= @lead_in and (other - draw).floor_mod(@period.value()) == 0))
+
+  if draw != other {
+    (first, gap) = (min(draw, other), max(draw, other) - min(draw, other))
+    periods.repeats_only_by_periods(
+      @generator,
+      @seed.value(),
+      @lead_in,
+      @period.value(),
+      first,
+      gap,
+    )
+  }
+}

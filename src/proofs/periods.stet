@@ -69,7 +69,7 @@ spec fn first_place(lead_in: Int, period: Int, position: Int) -> Int {
   lead_in + (position - lead_in).floor_mod(period)
 }
 
-proof fn is_in_first_lap(
+pub proof fn is_in_first_lap(
   generator: Generator,
   seed: Int,
   lead_in: Int,
@@ -86,4 +86,28 @@ proof fn is_in_first_lap(
     generator.steps_add(seed, lead_in + period, position - lead_in - period)
     generator.steps_add(seed, lead_in, position - lead_in - period)
   }
+}
+
+// Any value on a cycle has its period, with no lead-in.
+pub proof fn exact_from(generator: Generator, seed: Int, lead_in: Int, period: Int, position: Int) {
+  require is_exact(generator, seed, lead_in, period), position >= lead_in
+  claim is_exact(generator, generator.after(seed, position), 0, period)
+
+  start = generator.after(seed, position)
+  generator.steps_add(seed, position, period)
+  repeats_only_by_periods(generator, seed, lead_in, period, position, period)
+  prove every later in 0..period {
+    every earlier in 0..later {
+      generator.after(start, earlier) != generator.after(start, later)
+    }
+  } by {
+    generator.steps_add(seed, position, earlier)
+    generator.steps_add(seed, position, later)
+    repeats_only_by_periods(generator, seed, lead_in, period, position + earlier, later - earlier)
+  }
+}
+
+pub proof fn period_is_unique(generator: Generator, start: Int, period: Int, other: Int) {
+  require is_exact(generator, start, 0, period), is_exact(generator, start, 0, other)
+  claim period == other
 }

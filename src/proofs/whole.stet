@@ -54,3 +54,30 @@ pub proof fn some_prime_divides(primes: [Integer], divisor: Int, other: Int) {
     }
   }
 }
+
+pub proof fn prefix_divides(primes: [Integer], count: Int) {
+  require are_prime(primes), 0 <= count <= primes.size
+  decreases primes.size
+  claim product_of(primes).floor_mod(product_of(primes[..count])) == 0
+
+  if count < primes.size {
+    (earlier, part) = (primes[..primes.size - 1], product_of(primes[..count]))
+    prefix_divides(earlier, count)
+    prove earlier[..count] == primes[..count]
+    times = product_of(earlier).floor_div(part) * primes[primes.size - 1].value()
+    division_is_unique(product_of(primes), part, times, 0)
+  }
+}
+
+// Two lists of primes that have the same product have the same members.
+pub proof fn is_among_factors(primes: [Integer], others: [Integer], index: Int) {
+  require are_prime(primes), are_prime(others), product_of(primes) == product_of(others)
+  require 0 <= index < primes.size
+  claim any other in others { other.value() == primes[index].value() }
+
+  prefix_divides(primes, index + 1)
+  prove primes[..index + 1][..index] == primes[..index]
+  times =
+    product_of(primes).floor_div(product_of(primes[..index + 1])) * product_of(primes[..index])
+  some_prime_divides(others, primes[index].value(), times)
+}

@@ -1,0 +1,101 @@
+part of leaders
+
+spec fn is_chosen(chosen: Map<Label, Integer>, generator: Generator, value: Int) -> Bool {
+  any label, leader in chosen { label.generator == generator and leader.value() == value }
+}
+
+spec fn is_route(
+  chosen: Map<Label, Integer>,
+  generator: Generator,
+  value: Int,
+  route: Route,
+) -> Bool {
+  route.steps.value() >= 0
+    and periods.is_exact(generator, value, 0, route.period.value())
+    and is_chosen(chosen, generator, generator.after(value, route.steps.value()))
+}
+
+spec fn step_at(generator: Generator, value: Int) -> Int {
+  (generator.successor(value) - value).floor_mod(generator.modulus.value())
+}
+
+spec fn raised_step(generator: Generator, value: Int, period: Int) -> Int {
+  big.power(step_at(generator, value), period).floor_mod(generator.modulus.value())
+}
+
+spec fn is_label_of(label: Label, value: Int) -> Bool {
+  period = label.period.value()
+  periods.is_exact(label.generator, value, 0, period)
+    and label.mark.value()
+      == if period == 1 { value } else { raised_step(label.generator, value, period) }
+}
+
+proof fn next_step(generator: Generator, value: Int) {
+  claim step_at(generator, generator.successor(value))
+    == (generator.multiplier.value() * step_at(generator, value)).floor_mod(
+      generator.modulus.value()
+    )
+
+  (a, c, m) = (generator.multiplier.value(), generator.increment.value(), generator.modulus.value())
+  next = generator.successor(value)
+  whole.reduce_factor(1, a * next + c, -next, m)
+  whole.reduce_factor(-1, a * value + c, a * next + c, m)
+  whole.reduce_factor(a, next - value, 0, m)
+}
+
+// Each factor of the power gains the multiplier, and they can all be gathered in one step.
+proof fn gathered(generator: Generator, value: Int, count: Int) {
+  require count >= 1
+  decreases count
+  claim raised_step(generator, generator.successor(value), count)
+    == (
+      step_at(generator, generator.after(value, count))
+        * big.power(step_at(generator, value), count - 1)
+    ).floor_mod(generator.modulus.value())
+
+  if count > 1 {
+    (a, m) = (generator.multiplier.value(), generator.modulus.value())
+    (first, second) = (step_at(generator, value), step_at(generator, generator.successor(value)))
+    latest = step_at(generator, generator.after(value, count - 1))
+    rest = big.power(first, count - 2)
+    gathered(generator, value, count - 1)
+    next_step(generator, value)
+    next_step(generator, generator.after(value, count - 1))
+    one_more_factor(a, m, first, latest, big.power(second, count - 1), rest)
+    prove big.power(first, count - 1) == first * rest
+    prove big.power(second, count) == second * big.power(second, count - 1)
+  }
+}
+
+proof fn one_more_factor(a: Int, m: Int, first: Int, latest: Int, raised: Int, rest: Int) {
+  require m > 0, raised.floor_mod(m) == (latest * rest).floor_mod(m)
+  claim ((a * first).floor_mod(m) * raised).floor_mod(m)
+    == ((a * latest).floor_mod(m) * (first * rest)).floor_mod(m)
+
+  whole.reduce_factor(raised, a * first, 0, m)
+  whole.reduce_factor(a * first, raised, 0, m)
+  whole.reduce_factor(a * first, latest * rest, 0, m)
+  whole.reduce_factor(first * rest, a * latest, 0, m)
+}
+
+proof fn label_stays(label: Label, value: Int, steps: Int) {
+  require is_label_of(label, value), steps >= 0
+  decreases steps
+  claim is_label_of(label, label.generator.after(value, steps))
+
+  if steps > 0 {
+    (generator, period) = (label.generator, label.period.value())
+    label_stays(label, value, steps - 1)
+    periods.exact_from(generator, value, 0, period, steps)
+    gathered(generator, generator.after(value, steps - 1), period)
+  }
+}
+
+proof fn label_is_unique(label: Label, other: Label, value: Int) {
+  require is_label_of(label, value), is_label_of(other, value), label.generator == other.generator
+  claim label == other
+
+  periods.period_is_unique(label.generator, value, label.period.value(), other.period.value())
+  label.period.equals_by_value(other.period)
+  label.mark.equals_by_value(other.mark)
+}
