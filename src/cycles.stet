@@ -28,6 +28,8 @@ pub fn Cycle.lead_in_draws(self) -> Size { max(@lead_in - 1, 0) }
 
 // How many draws are all different.
 pub fn Cycle.fresh_draws(self) -> Integer {
+  claim result.value() == @lead_in_draws() + @period.value()
+
   // No draw repeats up to there, and the very next one does.
   claim every later in 1..=result.value() {
     every earlier in 1..later { @draw(earlier) != @draw(later) }
@@ -56,6 +58,11 @@ pub fn Cycle.after_lead_in(self) -> Cycle {
 
 // A job that's in use today, and how many draws it makes.
 pub data Usage { cycle: Cycle, draws: Integer }
+
+// The job draws this value within its count.
+pub spec fn Usage.takes(self, value: Int) -> Bool {
+  any draw in 1..=@draws.value() { @cycle.draw(draw) == value }
+}
 
 // A generator with its factoring done, which is the slow part and is the same for every seed.
 pub type Factored {

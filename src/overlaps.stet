@@ -3,8 +3,11 @@
 // Each value gets an address, so that a job's draws become a few spans on one line of numbers. A
 // cycle's values have consecutive addresses from its landmark on, and a value in a lead-in has one
 // apart from any other.
+part proofs/overlaps
+
 import big { Integer }
-import ./cycles { Factored, Usage }
+import ./cycles { Cycle, Factored, Usage }
+import ./generator { Generator }
 import ./places { Place }
 import ./whole
 
@@ -16,22 +19,75 @@ pub data Finding {
   overlap: Shared?,     // The first value that it shares, if that's within its own count.
 }
 
+// Another job draws the value of this draw, within that job's count.
+spec fn is_shared(jobs: [Usage], own: Int, draw: Int) -> Bool {
+  0 <= own < jobs.size
+    and any other, job in jobs { other != own and job.takes(jobs[own].cycle.draw(draw)) }
+}
+
+// How many draws a job makes before it repeats itself.
+spec fn fresh(job: Usage) -> Int { job.cycle.lead_in_draws() + job.cycle.period.value() }
+
+// No safe draw is repeated or shared, and the very next one is.
+spec fn are_safe_draws(jobs: [Usage], own: Int, safe: Int) -> Bool {
+  0 <= own < jobs.size
+    and 0 <= safe <= fresh(jobs[own])
+    and every draw in 1..=safe { not is_shared(jobs, own, draw) }
+    and (safe == fresh(jobs[own]) or is_shared(jobs, own, safe + 1))
+}
+
+// This names the earliest other job that draws the value, and its first draw of it.
+spec fn is_true(jobs: [Usage], own: Int, shared: Shared) -> Bool {
+  if not (0 <= own < jobs.size and 0 <= shared.other < jobs.size) { return false }
+  (value, other) = (jobs[own].cycle.draw(shared.draw.value()), jobs[shared.other])
+  shared.other != own
+    and 1 <= shared.other_draw.value() <= min(other.draws.value(), fresh(other))
+    and other.cycle.draw(shared.other_draw.value()) == value
+    and every earlier in 0..shared.other { earlier == own or not jobs[earlier].takes(value) }
+}
+
+pub spec fn is_exact(jobs: [Usage], own: Int, finding: Finding) -> Bool {
+  if not (0 <= own < jobs.size) { return false }
+  (safe, count) = (finding.safe_draws.value(), jobs[own].draws.value())
+  are_safe_draws(jobs, own, safe) and match finding.overlap {
+    none => every draw in 1..=count { not is_shared(jobs, own, draw) }
+    some(shared) => shared.draw.value() == safe + 1 <= count and is_true(jobs, own, shared)
+  }
+}
+
 // Gives each job's finding, or none if it can't be checked.
 pub fn find(factored: Factored, jobs: [Usage]) -> List<Finding?> {
   proved require every job in jobs { job.cycle.generator == factored.generator }
-
-  located = places.locate(factored, jobs.map(job => job.cycle))
-  var spans = List<Span>()
-  for index, job in jobs {
-    if located[index] is some(place) { spans.append(spans_of(index, job, place)) }
+  claim result.size == jobs.size
+  claim every own, found in result {
+    (found is not none) == places.is_within_limit(jobs[own].cycle)
+      and if found is some(finding) { is_exact(jobs, own, finding) }
   }
 
-  spans.sort_with((left, right) => whole.is_less(left.start, right.start))
+  located = places.locate(factored, jobs.map(job => job.cycle))
+  spans = sorted_spans(jobs, located)
   firsts = first_shared(spans, jobs.size)
-  List.filled_by(jobs.size, index => located[index].map(_ => finding(jobs[index], firsts[index])))
+  var findings = List<Finding?>()
+  for own, first in firsts {
+    invariant findings.size == own
+    invariant every done, found in findings {
+      (found is not none) == places.is_within_limit(jobs[done].cycle)
+        and if found is some(finding) { is_exact(jobs, done, finding) }
+    }
+
+    proof first_is_exact(factored.generator, jobs, located, spans, firsts, own)
+    findings.push(if located[own] is none { none } else { finding_for(jobs, own, first) })
+  }
+
+  findings
 }
 
-fn finding(job: Usage, first: Shared?) -> Finding {
+fn finding_for(jobs: [Usage], own: Int, first: Shared?) -> Finding {
+  proved require is_first(jobs, own, first)
+  claim is_exact(jobs, own, result)
+
+  proof shares_nothing_later(jobs, own)
+  job = jobs[own]
   shared = first else return Finding { safe_draws: job.cycle.fresh_draws(), overlap: none }
   Finding {
     safe_draws: shared.draw.sub_int(1),
@@ -45,61 +101,143 @@ data Span { job: Int, first_draw: Integer, start: Integer, drawn_end: Integer, e
 
 fn Span.draw_at(self, address: Integer) -> Integer { @first_draw.add(address.sub(@start)) }
 
+fn sorted_spans(jobs: [Usage], located: [Place?]) -> List<Span> {
+  proved require located.size == jobs.size
+  proved require every index, job in jobs {
+    if located[index] is some(place) { 0 <= place.position.value() < job.cycle.period.value() }
+  }
+
+  claim are_spans_of(jobs, located, result, jobs.size) and are_in_order(result)
+
+  var spans = List<Span>()
+  for index, job in jobs {
+    invariant are_spans_of(jobs, located, spans, index)
+
+    if located[index] is some(place) { spans.append(spans_of(index, job, place)) }
+  }
+
+  spans.sort_with((left, right) => (left.start.compare(right.start), left.job) < (0, right.job))
+  spans
+}
+
 // Returns the spans for all that a job could draw before it repeats.
 fn spans_of(index: Int, job: Usage, place: Place) -> List<Span> {
+  proved require 0 <= place.position.value() < job.cycle.period.value()
+  claim every span in result { span.job == index and is_span_of(job, place, span) }
+  claim every draw in 1..=fresh(job) { has_draw(result, index, draw) }
+
   (cycle, generator) = (job.cycle, job.cycle.generator)
   var spans = List<Span>(), value = cycle.seed
   for draw in 1..cycle.lead_in_draws() + 1 {
+    invariant value.value() == cycle.draw(draw - 1)
+    invariant every span in spans { span.job == index and is_span_of(job, place, span) }
+    invariant every earlier in 1..draw { has_draw(spans, index, earlier) }
+
     value = generator.next(value)
-    spans.push(span(index, job, whole.of(draw), value.mul(generator.modulus), whole.of(1)))
+    spans.push(Span.new(index, job, whole.of(draw), value.mul(generator.modulus), whole.of(1)))
   }
 
   // It goes on to the end of the cycle's addresses, and then from their start.
   origin = place.landmark.mul(generator.modulus)
   entry = whole.of(cycle.lead_in_draws() + 1)
   to_end = cycle.period.sub(place.position)
-  spans.push(span(index, job, entry, origin.add(place.position), to_end))
+  spans.push(Span.new(index, job, entry, origin.add(place.position), to_end))
   if not place.position.is_zero() {
-    spans.push(span(index, job, entry.add(to_end), origin, place.position))
+    spans.push(Span.new(index, job, entry.add(to_end), origin, place.position))
   }
 
   spans
 }
 
-fn span(index: Int, job: Usage, first_draw: Integer, start: Integer, size: Integer) -> Span {
+fn Span.new(index: Int, job: Usage, first_draw: Integer, start: Integer, size: Integer) -> Span {
   draws_left = job.draws.sub(first_draw).add_int(1)
   drawn = if whole.is_less(draws_left, size) { draws_left } else { copy size }
   Span { job: index, first_draw, start, drawn_end: start.add(drawn), end: start.add(size) }
 }
 
-// Gives each job's first draw of a value that another draws. The spans are in the order of their
-// starts, and then of their jobs. So of those before a span, it's enough to try the earliest job's
-// that reaches it, and of those after, the first that's drawn at all.
+// Gives each job's first draw of a value that another draws. Of the spans before one, it's enough
+// to try the earliest job's that reaches it, and of those after, the first that's drawn at all.
 fn first_shared(spans: [Span], jobs: Size) -> List<Shared?> {
-  var firsts = List<Shared?>.filled(jobs, none), passed = Heap<Int>(), ahead = 0
+  proved require are_in_order(spans)
+  proved require every span in spans {
+    0 <= span.job < jobs and span.start.value() < span.end.value()
+  }
+
+  claim result.size == jobs and are_from(spans, result) and miss_nothing(spans, result, spans.size)
+
+  var firsts = List<Shared?>.filled(jobs, none), passed = Heap<(Int, Int)>(), ahead = 0
   for index, own in spans {
-    while passed.peek() is some(top) and not whole.is_less(own.start, spans[top].drawn_end) {
-      passed.pop((left, right) => spans[left].job < spans[right].job)
+    invariant firsts.size == jobs and are_from(spans, firsts) and miss_nothing(spans, firsts, index)
+    invariant is_heap(passed.items(), (left, right) => left < right)
+    invariant if index < spans.size { are_passed(spans, passed.items(), index) }
+    invariant ahead <= spans.size
+    invariant every skipped in index + 1..ahead { not is_drawn(spans[skipped]) }
+
+    spec before = firsts
+    if earliest_reaching(spans, index, edit passed) is some(earlier) {
+      keep_first(edit firsts[own.job], own, spans[earlier])
     }
 
-    if passed.peek() is some(top) { keep_first(edit firsts[own.job], own, spans[top], own.start) }
-    passed.push(index, (left, right) => spans[left].job < spans[right].job)
-
-    ahead = max(ahead, index + 1)
-    while spans.get(ahead) is some(next) and not whole.is_less(next.start, next.drawn_end) {
-      ahead += 1
-    }
-
+    passed.push((own.job, index), (left, right) => left < right)
+    ahead = next_drawn(spans, max(ahead, index + 1))
     if spans.get(ahead) is some(next) and whole.is_less(next.start, own.end) {
-      keep_first(edit firsts[own.job], own, next, next.start)
+      keep_first(edit firsts[own.job], own, next)
+    }
+
+    prove every other_index, other in spans {
+      if other_index != index { is_not_missed(firsts[own.job], own, other) }
     }
   }
 
   firsts
 }
 
+// `passed` has the job and the index of each earlier span, apart from some that have ended. This
+// drops more of those.
+fn earliest_reaching(spans: [Span], index: Int, edit passed: Heap<(Int, Int)>) -> Int? {
+  proved require 0 <= index < spans.size, are_passed(spans, passed.items(), index)
+  proved require is_heap(passed.items(), (left, right) => left < right)
+  claim are_passed(spans, passed.items(), index)
+  claim is_heap(passed.items(), (left, right) => left < right)
+  claim if result is some(found) { 0 <= found < index and reaches(spans[found], spans[index]) }
+  claim every earlier in 0..index {
+    if reaches(spans[earlier], spans[index]) {
+      result is some(found) and spans[found].job <= spans[earlier].job
+    }
+  }
+
+  while passed.peek() is some((_, top)) {
+    invariant are_passed(spans, passed.items(), index)
+    invariant is_heap(passed.items(), (left, right) => left < right)
+
+    if whole.is_less(spans[index].start, spans[top].drawn_end) { return top }
+    passed.pop((left, right) => left < right)
+  }
+
+  none
+}
+
+// Returns the number of spans if none from here on is drawn at all.
+fn next_drawn(spans: [Span], from: Int) -> Int {
+  proved require 0 <= from <= spans.size
+  claim from <= result <= spans.size and (result == spans.size or is_drawn(spans[result]))
+  claim every skipped in from..result { not is_drawn(spans[skipped]) }
+
+  for index in from..spans.size {
+    if whole.is_less(spans[index].start, spans[index].drawn_end) { return index }
+  }
+
+  spans.size
+}
+
 // Keeps the earlier draw, and for the same draw, the job that's listed first.
-fn keep_first(edit first: Shared?, own: Span, other: Span, address: Integer) {
+fn keep_first(edit first: Shared?, own: Span, other: Span) {
+  claim first == old first or (first is some(shared) and is_meeting(shared, own, other))
+  claim is_as_early(first, own.draw_of(meeting(own, other)), other.job)
+  claim if old first is some(kept) { is_as_early(first, kept.draw.value(), kept.other) }
+
+  if own.job == other.job { panic("a job's own spans are apart") }
+  address = whole.greater(own.start, other.start)
   draw = own.draw_at(address)
   if first is some(kept) and (kept.draw.compare(draw), kept.other) < (0, other.job) { return }
   first = Shared { draw, other: other.job, other_draw: other.draw_at(address) }

@@ -79,6 +79,31 @@ pub proof fn places_are_exact(
   }
 }
 
+// A landmark is on its cycle, which has no more values than the modulus.
+pub proof fn place_is_on_cycle(
+  generator: Generator,
+  courses: [Cycle],
+  located: [Place?],
+  own: Int,
+) {
+  require are_located(generator, courses, located), 0 <= own < courses.size
+  claim if located[own] is some(place) {
+    courses[own].period.value() <= generator.modulus.value()
+      and generator.after(place.landmark.value(), courses[own].period.value())
+        == place.landmark.value()
+  }
+
+  if located[own] is some(place) {
+    (landmark, period) = (place.landmark.value(), courses[own].period.value())
+    pigeonhole_in_range(
+      range_list(0, period),
+      steps => generator.after(landmark, steps),
+      0,
+      generator.modulus.value(),
+    )
+  }
+}
+
 // Seeds with the same cycle have the same period, so either all of them can be located or none can.
 fn can_locate(course: Cycle) -> Bool {
   claim result == is_within_limit(course)

@@ -93,3 +93,21 @@ pub proof fn Cycle.draws_match(self, draw: Int, other: Int) {
     )
   }
 }
+
+pub proof fn Cycle.lead_in_never_returns(self, draw: Int, steps: Int) {
+  require 0 <= draw < @lead_in, steps >= 1
+  claim @generator.after(@draw(draw), steps) != @draw(draw)
+
+  @generator.steps_add(@seed.value(), draw, steps)
+  @draws_match(draw, draw + steps)
+}
+
+// A value in one seed's lead-in isn't on any seed's cycle.
+pub proof fn Cycle.lead_in_is_apart(self, draw: Int, other: Cycle, other_draw: Int) {
+  require other.generator == @generator, 0 <= draw < @lead_in, other_draw >= other.lead_in
+  claim @draw(draw) != other.draw(other_draw)
+
+  @lead_in_never_returns(draw, other.period.value())
+  @generator.steps_add(other.seed.value(), other_draw, other.period.value())
+  other.draws_match(other_draw, other_draw + other.period.value())
+}
