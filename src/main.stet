@@ -187,6 +187,32 @@ fn read_kept_jobs(typed: [Text]) -> List<KeptJob> {
   kept
 }
 
+fn find_room(factored: Factored, cycle: Cycle, kept: [KeptJob]) -> Room {
+  proved require cycle.generator == factored.generator
+
+  // Each kept job is avoided with its own seed and count.
+  claim if succeeds {
+    result.cycle == cycle
+      and result.kept.size == kept.size
+      and every index, job in kept { is_usage_of(result.kept[index], factored.generator, job) }
+  }
+
+  claim if fails { fails :unchecked(_) }
+
+  usages = kept.map(job => Usage { cycle: factored.cycle(job.seed), draws: job.draws })
+  Room.new(factored, cycle, usages) catch e {
+    fail Failure.unchecked(
+      "refused: can't check {kept[e.job].name}, since its period has a prime factor above 10^13"
+    )
+  }
+}
+
+spec fn is_usage_of(usage: Usage, generator: Generator, job: KeptJob) -> Bool {
+  usage.cycle.generator == generator
+    and usage.cycle.seed.value() == job.seed.value().floor_mod(generator.modulus.value())
+    and usage.draws == job.draws
+}
+
 // These are the jobs and the draws that were asked for, on the given seed's cycle or the longest.
 spec fn is_requested(options: Space, cycle: Cycle, jobs: Int, draws: Integer) -> Bool {
   is_count_of(jobs, options.jobs)
@@ -221,13 +247,7 @@ fn run_space(generator: Generator, kept: [Text], options: Space) {
   kept_jobs = read_kept_jobs(kept)
   factored = Factored.new(generator)
   cycle = if seed is some(given) { factored.cycle(given) } else { extremes.longest(factored) }
-  usages = kept_jobs.map(job => Usage { cycle: factored.cycle(job.seed), draws: job.draws })
-  room = Room.new(factored, cycle, usages) catch e {
-    fail Failure.unchecked(
-      "refused: can't check {kept_jobs[e.job].name}, since its period has a prime factor above 10^13"
-    )
-  }
-
+  room = find_room(factored, cycle, kept_jobs)
   plan = stretches.plan(room, jobs, draws)
     else fail Failure.refused(plan_report.refusal(room, jobs, draws))
   print(add => plan_report.write(plan, add))

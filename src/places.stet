@@ -89,8 +89,7 @@ pub proof fn place_is_on_cycle(
   require are_located(generator, courses, located), 0 <= own < courses.size
   claim if located[own] is some(place) {
     courses[own].period.value() <= generator.modulus.value()
-      and generator.after(place.landmark.value(), courses[own].period.value())
-        == place.landmark.value()
+      and periods.is_exact(generator, place.landmark.value(), 0, courses[own].period.value())
   }
 
   if located[own] is some(place) {

@@ -114,6 +114,13 @@ fn shortness(cycle: Cycle, longest: Cycle) -> Text? {
 fn overlaps_section(jobs: [TracedJob], factored: Factored) -> Text? {
   proved require every job in jobs { job.cycle.generator == factored.generator }
 
+  // Each job is checked with its own seed and count.
+  claim before overlaps.find(_, checked) {
+    checked.size == jobs.size and every index, job in jobs {
+      checked[index].cycle == job.cycle and checked[index].draws == job.draws
+    }
+  }
+
   if jobs.size < 2 { return none }
   var usages = List<Usage>()
   for job in jobs {

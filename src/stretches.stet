@@ -2,7 +2,9 @@
 part proofs/stretches
 
 import big { Integer }
-import ./room { Room }
+import ./cycles { Usage }
+import ./generator { Position }
+import ./room { Room, Run }
 import ./whole
 
 // Each job's stretch has `spacing` values, and its seed is on the cycle, so no job draws from the
@@ -13,21 +15,23 @@ pub type Plan {
   pub readonly draws: Integer,
   pub readonly spacing: Integer,
   roomy_spacing: Integer,  // The spacing that one draw each would get.
+  widest: Integer,         // The greatest spacing that would fit.
   blocks: List<Block>,
 }
-  claim 1 <= @draws.value() <= @spacing.value()
-  claim @jobs >= 1 and @jobs * @spacing.value() <= @room.cycle.period.value()
+  claim 1 <= @draws.value() <= @spacing.value() <= @widest.value()
+  claim @jobs >= 1 and is_layout(@room, @jobs, @widest.value(), @blocks)
 
-// The jobs in `first_job..end_job` have their stretches side by side. The first one's seed is
-// `start` steps after the cycle's, and each other's is `stride` steps from the one before.
-data Block { first_job: Int, end_job: Int, start: Integer, stride: Integer }
+// The jobs in `first_job..end_job` have their stretches side by side, going on or back from the
+// value that's `edge` steps after the cycle's seed.
+data Block { first_job: Int, end_job: Int, edge: Integer, goes_back: Bool }
+
+// How many stretches a job's seed is after the edge.
+fn Block.offset(self, job: Int) -> Int {
+  if @goes_back { @first_job - job - 1 } else { job - @first_job }
+}
 
 // Jobs are numbered from 0.
-pub spec fn Plan.seed_of(self, job: Int) -> Int {
-  block = @blocks.first_where(block => block.first_job <= job < block.end_job) else return 0
-  steps = block.start.value() + (job - block.first_job) * block.stride.value()
-  @room.cycle.generator.after(@room.cycle.seed.value(), steps)
-}
+pub spec fn Plan.seed_of(self, job: Int) -> Int { @room.cycle.draw(steps_to(self, job)) }
 
 // No value is drawn twice, by one job or by two, even if each job runs on for the whole spacing.
 // A job's first draw is the value after its seed.
@@ -38,11 +42,18 @@ pub proof fn no_value_is_drawn_twice(plan: Plan, job: Int, draw: Int, other: Int
   claim plan.room.cycle.generator.after(plan.seed_of(job), draw)
     != plan.room.cycle.generator.after(plan.seed_of(other), other_draw)
 
-  if job < other or (job == other and draw < other_draw) {
-    later_draw_differs(plan, job, draw, other, other_draw)
-  } else {
-    later_draw_differs(plan, other, other_draw, job, draw)
-  }
+  stretch_is_in_room(plan, job, draw)
+  stretch_is_in_room(plan, other, other_draw)
+  stretches_are_apart(plan, job, other)
+  plan.room.cycle.draws_match(steps_to(plan, job) + draw, steps_to(plan, other) + other_draw)
+}
+
+// Nor does any job draw a value that a kept job does.
+pub proof fn kept_values_are_avoided(plan: Plan, job: Int, draw: Int, kept: Usage) {
+  require 0 <= job < plan.jobs, 1 <= draw <= plan.spacing.value(), plan.room.kept.has(kept)
+  claim not kept.takes(plan.room.cycle.generator.after(plan.seed_of(job), draw))
+
+  stretch_is_in_room(plan, job, draw)
 }
 
 // A plan is crowded just when several jobs, or one that kept jobs are in the way of, ask for more
@@ -57,6 +68,8 @@ pub proof fn crowding_is_exact(room: Room, jobs: Int, draws: Integer) {
         asked.draws_to_avoid_crowding() is none
       }
   }
+
+  room.shorter_fits(jobs, 1, draws.value())
 }
 
 // Jobs that could have been crowded, but get no warning, have just the seeds that `--draws 1` would
@@ -74,6 +87,12 @@ pub proof fn advice_avoids_crowding(room: Room, jobs: Int, draws: Integer) {
   claim if plan(room, jobs, draws)?.draws_to_avoid_crowding() is some(fewer) {
     plan(room, jobs, fewer) is some(advised) and advised.draws_to_avoid_crowding() is none
   }
+
+  prove every shorter in 1..draws.value() {
+    if room.fits(jobs, draws.value()) { room.fits(jobs, shorter) }
+  } by {
+    room.shorter_fits(jobs, shorter, draws.value())
+  }
 }
 
 // Returns none if the request is too large.
@@ -87,6 +106,8 @@ pub fn plan(room: Room, jobs: Int, draws: Integer) -> Plan? {
   }
 
   widest = room.share(jobs)
+  proof room.shorter_fits(jobs, draws.value(), widest.value())
+  proof room.shorter_fits(jobs, widest.value() + 1, draws.value())
   if whole.is_less(widest, draws) { return none }
   roomy_spacing = choose_spacing(whole.of(1), widest, room.cycle.period)
   spacing = if whole.is_less(roomy_spacing, draws) {
@@ -95,18 +116,27 @@ pub fn plan(room: Room, jobs: Int, draws: Integer) -> Plan? {
     roomy_spacing
   }
 
-  Plan { room, jobs, draws, spacing, roomy_spacing, blocks: lay_out(room, jobs, widest, spacing) }
+  Plan { room, jobs, draws, spacing, roomy_spacing, widest, blocks: lay_out(room, jobs, widest) }
 }
 
 // With a whole cycle, the first job starts where it begins. A free run is filled from its end,
 // which leaves the slack to the kept job before it.
-fn lay_out(room: Room, jobs: Int, widest: Integer, spacing: Integer) -> List<Block> {
+fn lay_out(room: Room, jobs: Int, widest: Integer) -> List<Block> {
+  proved require jobs >= 1, widest.value() >= 1, room.fits(jobs, widest.value())
+  claim is_layout(room, jobs, widest.value(), result)
+
   runs = room.runs else return [
-    Block { first_job: 0, end_job: jobs, start: whole.of(room.cycle.lead_in), stride: spacing },
+    Block { first_job: 0, end_job: jobs, edge: whole.of(room.cycle.lead_in), goes_back: false },
   ]
 
   var blocks = List<Block>(), first_job = 0
-  for run in runs {
+  for done, run in runs {
+    invariant blocks.size == done
+      and are_in_order(blocks, first_job)
+      and fill_runs(blocks, runs, widest.value())
+    invariant first_job
+      == min(jobs, runs[..done].sum(filled => filled.length.value().floor_div(widest.value())))
+
     if first_job == jobs { break }
     held = whole.quotient(run.length, widest)
     end_job = if held.to_int() is some(count) and count < jobs - first_job {
@@ -115,7 +145,7 @@ fn lay_out(room: Room, jobs: Int, widest: Integer, spacing: Integer) -> List<Blo
       jobs
     }
 
-    blocks.push(Block { first_job, end_job, start: run.last.sub(spacing), stride: spacing.neg() })
+    blocks.push(Block { first_job, end_job, edge: run.last, goes_back: true })
     first_job = end_job
   }
 
@@ -158,17 +188,26 @@ pub fn Plan.seeds(self, first: Int, end: Int) -> List<Integer> {
 
   (cycle, generator) = (@room.cycle, @room.cycle.generator)
   var seeds = List<Integer>()
-  for block in @blocks {
+  for index, block in @blocks {
+    invariant seeds.size == first_job_of(@blocks, index).clamp(first, end) - first
+    invariant every at, listed in seeds { listed.value() == @seed_of(first + at) }
+
     (from, to) = (max(first, block.first_job), min(end, block.end_job))
     if from >= to { continue }
 
     // Going back is the same as going on round the rest of the cycle.
-    stride = generator.leap(whole.remainder(block.stride, cycle.period))
-    var seed =
-      generator.jump(cycle.seed, block.start.add(block.stride.mul_int(from - block.first_job)))
-    for _ in from..to {
+    stride = generator.leap(
+      whole.remainder(@spacing.mul_int(if block.goes_back { -1 } else { 1 }), cycle.period)
+    )
+    proof seed_in_block(self, index, from)
+    var seed = generator.jump(cycle.seed, block.edge.add(@spacing.mul_int(block.offset(from))))
+    for job in from..to {
+      invariant seeds.size == job - first and (job == to or seed.value() == @seed_of(job))
+      invariant every at, listed in seeds { listed.value() == @seed_of(first + at) }
+
       seeds.push(seed)
       seed = stride.next(seed)
+      proof next_seed(self, index, job)
     }
   }
 
