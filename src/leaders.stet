@@ -97,7 +97,7 @@ fn label_of(cycle: Cycle) -> Label {
   claim if cycle.lead_in == 0 { is_label_of(result, cycle.seed.value()) }
 
   (generator, period) = (cycle.generator, cycle.period)
-  mark = if period == whole.of(1) {
+  mark = if whole.is_same(period, whole.of(1)) {
     cycle.seed
   } else {
     whole.pow_mod(step_from(generator, cycle.seed), period, generator.modulus)
@@ -107,6 +107,8 @@ fn label_of(cycle: Cycle) -> Label {
 }
 
 fn step_from(generator: Generator, value: Integer) -> Integer {
+  claim result.value() == step_at(generator, value.value())
+
   whole.remainder(generator.next(value).sub(value), generator.modulus)
 }
 

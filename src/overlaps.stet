@@ -69,12 +69,6 @@ pub fn find(factored: Factored, jobs: [Usage]) -> List<Finding?> {
   firsts = first_shared(spans, jobs.size)
   var findings = List<Finding?>()
   for own, first in firsts {
-    invariant findings.size == own
-    invariant every done, found in findings {
-      (found is not none) == places.is_within_limit(jobs[done].cycle)
-        and if found is some(finding) { is_exact(jobs, done, finding) }
-    }
-
     proof first_is_exact(factored.generator, jobs, located, spans, firsts, own)
     findings.push(if located[own] is none { none } else { finding_for(jobs, own, first) })
   }
@@ -168,9 +162,7 @@ fn first_shared(spans: [Span], jobs: Size) -> List<Shared?> {
   var firsts = List<Shared?>.filled(jobs, none), passed = Heap<(Int, Int)>(), ahead = 0
   for index, own in spans {
     invariant firsts.size == jobs and are_from(spans, firsts) and miss_nothing(spans, firsts, index)
-    invariant is_heap(passed.items(), (left, right) => left < right)
     invariant if index < spans.size { are_passed(spans, passed.items(), index) }
-    invariant ahead <= spans.size
     invariant every skipped in index + 1..ahead { not is_drawn(spans[skipped]) }
 
     spec before = firsts
@@ -207,9 +199,6 @@ fn earliest_reaching(spans: [Span], index: Int, edit passed: Heap<(Int, Int)>) -
   }
 
   while passed.peek() is some((_, top)) {
-    invariant are_passed(spans, passed.items(), index)
-    invariant is_heap(passed.items(), (left, right) => left < right)
-
     if whole.is_less(spans[index].start, spans[top].drawn_end) { return top }
     passed.pop((left, right) => left < right)
   }

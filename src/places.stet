@@ -125,7 +125,6 @@ pub fn locate(factored: Factored, courses: [Cycle]) -> List<Place?> {
     proof whole.prefix_divides(factored.modulus_primes, done + 1)
     spec before = walkers
     for index in 0..walkers.size {
-      invariant are_walkers_of(factored.generator, courses, walkers)
       invariant every later in index..walkers.size { walkers[later] == before[later] }
       invariant every earlier in 0..index {
         if before[earlier] is some(was) and walkers[earlier] is some(now) {

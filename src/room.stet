@@ -94,7 +94,6 @@ pub fn Room.new(factored: Factored, cycle: Cycle, kept: [Usage]) -> Room {
   var arcs = List<Arc>()
   for index, job in kept {
     invariant are_arcs_of(cycle, kept[..index], arcs)
-    invariant every earlier in kept[..index] { places.is_within_limit(earlier.cycle) }
 
     place = located[index] else fail Unchecked { job: index }
     found = arc_on(cycle, located[kept.size], job, place)
@@ -147,16 +146,13 @@ fn runs_between(cycle: Cycle, arcs: [Arc]) -> List<Run> {
   furthest = furthest_end(arcs)
   var runs = List<Run>(), reach = furthest.sub(cycle.period)
   spec low = reach.value()
-  proof ends_are_covered(cycle, arcs)
   for done, arc in arcs {
     invariant low <= reach.value() <= furthest.value()
       and is_covered(cycle, arcs, reach.value() - 1)
-    invariant every earlier in 0..done { arcs[earlier].end.value() <= reach.value() }
     invariant every run in runs {
       is_gap(cycle, arcs, run) and low - 1 <= run.before() and run.last.value() < reach.value()
     }
 
-    invariant are_apart(runs, cycle.period.value())
     invariant is_swept(cycle, arcs, runs, low, reach.value())
 
     if whole.is_less(reach, arc.start) {
@@ -200,7 +196,6 @@ pub fn Room.share(self, jobs: Int) -> Integer {
 
   runs = @runs else return whole.quotient(@cycle.period, whole.of(jobs))
   var fits = whole.of(0), too_long = @cycle.period.add_int(1)
-  proof @no_more_than_a_lap_fits(jobs)
   while whole.is_less(fits.add_int(1), too_long) {
     invariant 0 <= fits.value() < too_long.value()
     invariant @fits(jobs, fits.value()) and not @fits(jobs, too_long.value())

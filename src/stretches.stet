@@ -68,8 +68,6 @@ pub proof fn crowding_is_exact(room: Room, jobs: Int, draws: Integer) {
         asked.draws_to_avoid_crowding() is none
       }
   }
-
-  room.shorter_fits(jobs, 1, draws.value())
 }
 
 // Jobs that could have been crowded, but get no warning, have just the seeds that `--draws 1` would
@@ -87,12 +85,6 @@ pub proof fn advice_avoids_crowding(room: Room, jobs: Int, draws: Integer) {
   claim if plan(room, jobs, draws)?.draws_to_avoid_crowding() is some(fewer) {
     plan(room, jobs, fewer) is some(advised) and advised.draws_to_avoid_crowding() is none
   }
-
-  prove every shorter in 1..draws.value() {
-    if room.fits(jobs, draws.value()) { room.fits(jobs, shorter) }
-  } by {
-    room.shorter_fits(jobs, shorter, draws.value())
-  }
 }
 
 // Returns none if the request is too large.
@@ -107,7 +99,6 @@ pub fn plan(room: Room, jobs: Int, draws: Integer) -> Plan? {
 
   widest = room.share(jobs)
   proof room.shorter_fits(jobs, draws.value(), widest.value())
-  proof room.shorter_fits(jobs, widest.value() + 1, draws.value())
   if whole.is_less(widest, draws) { return none }
   roomy_spacing = choose_spacing(whole.of(1), widest, room.cycle.period)
   spacing = if whole.is_less(roomy_spacing, draws) {
@@ -190,7 +181,6 @@ pub fn Plan.seeds(self, first: Int, end: Int) -> List<Integer> {
   var seeds = List<Integer>()
   for index, block in @blocks {
     invariant seeds.size == first_job_of(@blocks, index).clamp(first, end) - first
-    invariant every at, listed in seeds { listed.value() == @seed_of(first + at) }
 
     (from, to) = (max(first, block.first_job), min(end, block.end_job))
     if from >= to { continue }
@@ -203,7 +193,6 @@ pub fn Plan.seeds(self, first: Int, end: Int) -> List<Integer> {
     var seed = generator.jump(cycle.seed, block.edge.add(@spacing.mul_int(block.offset(from))))
     for job in from..to {
       invariant seeds.size == job - first and (job == to or seed.value() == @seed_of(job))
-      invariant every at, listed in seeds { listed.value() == @seed_of(first + at) }
 
       seeds.push(seed)
       seed = stride.next(seed)

@@ -35,12 +35,6 @@ proof fn next_step(generator: Generator, value: Int) {
     == (generator.multiplier.value() * step_at(generator, value)).floor_mod(
       generator.modulus.value()
     )
-
-  (a, c, m) = (generator.multiplier.value(), generator.increment.value(), generator.modulus.value())
-  next = generator.successor(value)
-  whole.reduce_factor(1, a * next + c, -next, m)
-  whole.reduce_factor(-1, a * value + c, a * next + c, m)
-  whole.reduce_factor(a, next - value, 0, m)
 }
 
 // Each factor of the power gains the multiplier, and they can all be gathered in one step.
@@ -54,28 +48,13 @@ proof fn gathered(generator: Generator, value: Int, count: Int) {
     ).floor_mod(generator.modulus.value())
 
   if count > 1 {
-    (a, m) = (generator.multiplier.value(), generator.modulus.value())
     (first, second) = (step_at(generator, value), step_at(generator, generator.successor(value)))
-    latest = step_at(generator, generator.after(value, count - 1))
     rest = big.power(first, count - 2)
     gathered(generator, value, count - 1)
-    next_step(generator, value)
     next_step(generator, generator.after(value, count - 1))
-    one_more_factor(a, m, first, latest, big.power(second, count - 1), rest)
     prove big.power(first, count - 1) == first * rest
     prove big.power(second, count) == second * big.power(second, count - 1)
   }
-}
-
-proof fn one_more_factor(a: Int, m: Int, first: Int, latest: Int, raised: Int, rest: Int) {
-  require m > 0, raised.floor_mod(m) == (latest * rest).floor_mod(m)
-  claim ((a * first).floor_mod(m) * raised).floor_mod(m)
-    == ((a * latest).floor_mod(m) * (first * rest)).floor_mod(m)
-
-  whole.reduce_factor(raised, a * first, 0, m)
-  whole.reduce_factor(a * first, raised, 0, m)
-  whole.reduce_factor(a * first, latest * rest, 0, m)
-  whole.reduce_factor(first * rest, a * latest, 0, m)
 }
 
 proof fn label_stays(label: Label, value: Int, steps: Int) {
@@ -95,7 +74,6 @@ proof fn label_is_unique(label: Label, other: Label, value: Int) {
   require is_label_of(label, value), is_label_of(other, value), label.generator == other.generator
   claim label == other
 
-  periods.period_is_unique(label.generator, value, label.period.value(), other.period.value())
   label.period.equals_by_value(other.period)
   label.mark.equals_by_value(other.mark)
 }

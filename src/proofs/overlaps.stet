@@ -227,7 +227,6 @@ proof fn addresses_are_exact(
     } else if not is_early {
       places.place_is_on_cycle(generator, courses, located, own)
       theirs.lead_in_is_apart(other_draw, course, draw)
-      theirs.lead_in_never_returns(other_draw, course.period.value())
     }
   }
 }

@@ -94,7 +94,6 @@ pub proof fn exact_from(generator: Generator, seed: Int, lead_in: Int, period: I
   claim is_exact(generator, generator.after(seed, position), 0, period)
 
   start = generator.after(seed, position)
-  generator.steps_add(seed, position, period)
   repeats_only_by_periods(generator, seed, lead_in, period, position, period)
   prove every later in 0..period {
     every earlier in 0..later {
@@ -102,7 +101,6 @@ pub proof fn exact_from(generator: Generator, seed: Int, lead_in: Int, period: I
     }
   } by {
     generator.steps_add(seed, position, earlier)
-    generator.steps_add(seed, position, later)
     repeats_only_by_periods(generator, seed, lead_in, period, position + earlier, later - earlier)
   }
 }

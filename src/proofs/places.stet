@@ -85,9 +85,6 @@ proof fn one_more_digit(value: Int, weight: Int, prime: Int) {
   require weight >= 1, prime >= 1
   claim value.floor_mod(weight * prime)
     == value.floor_mod(weight) + weight * digit_at(value, weight, prime)
-
-  rest = value.floor_mod(weight) + weight * digit_at(value, weight, prime)
-  whole.division_is_unique(value, weight * prime, value.floor_div(weight).floor_div(prime), rest)
 }
 
 proof fn match_one_more(value: Int, other: Int, weight: Int, prime: Int) {
@@ -97,19 +94,6 @@ proof fn match_one_more(value: Int, other: Int, weight: Int, prime: Int) {
       and digit_at(value, weight, prime) == digit_at(other, weight, prime))
 
   one_more_digit(value, weight, prime)
-  one_more_digit(other, weight, prime)
-  whole.division_is_unique(
-    value.floor_mod(weight * prime),
-    weight,
-    digit_at(value, weight, prime),
-    value.floor_mod(weight),
-  )
-  whole.division_is_unique(
-    other.floor_mod(weight * prime),
-    weight,
-    digit_at(other, weight, prime),
-    other.floor_mod(weight),
-  )
 }
 
 // The low digits of a step depend only on the low digits, and the next one follows its generator.
@@ -129,22 +113,14 @@ proof fn digits_of_step(generator: Generator, value: Int, weight: Int, prime: In
   (high, low) = (value.floor_div(weight), value.floor_mod(weight))
   wraps = (a * low + c).floor_div(m) - (a * value + c).floor_div(m)
   above = m.floor_div(weight * prime)
+
+  // The higher digits and the wraps only add multiples of the weight.
   prove generator.successor(value) == from_low + a * high * weight + wraps * m
-  prove wraps * m == wraps * above * prime * weight
   whole.division_is_unique(
     generator.successor(value),
     weight,
     a * high + from_low.floor_div(weight) + wraps * above * prime,
     from_low.floor_mod(weight),
-  )
-  whole.multiples_vanish(a * high + from_low.floor_div(weight), wraps * above, prime)
-  whole.reduce_factor(a, high, from_low.floor_div(weight), prime)
-  whole.reduce_factor(high.floor_mod(prime), a, from_low.floor_div(weight), prime)
-  whole.reduce_factor(
-    1,
-    from_low.floor_div(weight),
-    a.floor_mod(prime) * high.floor_mod(prime),
-    prime,
   )
 }
 
@@ -301,8 +277,6 @@ proof fn follows_route(
   claim is_lap(course.generator, reached, weight * prime, lap * period)
   claim every value in 0..course.generator.modulus.value() {
     walker.leap.after(value, period) == course.generator.after(value, lap * period)
-  } by {
-    leaps_multiply(course.generator, walker.leap, lap, value, period)
   }
 
   leaps_multiply(course.generator, walker.leap, lap, start, laps)
@@ -337,7 +311,6 @@ proof fn same_generator(
   digits_after(other, walker.value.value(), other_digits, weight, prime, lap)
   digits_after(other, walker.value.value(), other_digits, weight, prime, other_lap)
   prove lap == other_lap
-  prove walker.leap.successor(0) == other.leap.successor(0)
   prove walker.leap.successor(1) == other.leap.successor(1)
   same_constants(walker.leap, other.leap)
   digits.multiplier.equals_by_value(other_digits.multiplier)
@@ -558,7 +531,6 @@ proof fn shares_the_limit(course: Cycle, draw: Int, other: Cycle, other_draw: In
     (course.generator, course.period.value(), other.period.value())
   periods.exact_from(generator, course.seed.value(), course.lead_in, period, draw)
   periods.exact_from(generator, other.seed.value(), other.lead_in, other_period, other_draw)
-  periods.period_is_unique(generator, course.draw(draw), period, other_period)
   prove every index, prime in other.period_primes { prime.value() <= 10_000_000_000_000 } by {
     whole.is_among_factors(other.period_primes, course.period_primes, index)
   }

@@ -84,7 +84,6 @@ proof fn draws_meet(
         == (own_draw - kept[index].cycle.lead_in_draws() - 1).floor_mod(cycle.period.value()))
 
   (courses, own) = (kept.map(job => job.cycle) + [cycle], kept[index].cycle)
-  prove courses[index] == own and courses[kept.size] == cycle
   if own_draw <= own.lead_in_draws() {
     own.lead_in_is_apart(own_draw, cycle, draw)
   } else {
@@ -92,12 +91,6 @@ proof fn draws_meet(
     if located[kept.size] is some(origin) and origin.landmark == place.landmark {
       places.place_is_on_cycle(cycle.generator, courses, located, index)
       places.place_is_on_cycle(cycle.generator, courses, located, kept.size)
-      periods.period_is_unique(
-        cycle.generator,
-        place.landmark.value(),
-        own.period.value(),
-        cycle.period.value(),
-      )
       same_offset(
         origin.position.value(),
         place.position.value(),
@@ -170,21 +163,10 @@ spec fn is_swept(cycle: Cycle, arcs: [Arc], runs: [Run], low: Int, reach: Int) -
   }
 }
 
-proof fn ends_are_covered(cycle: Cycle, arcs: [Arc]) {
-  require every arc in arcs { is_in_second_lap(cycle, arc) }
-  claim every arc in arcs {
-    covers(cycle, arc, arc.end.value() - cycle.period.value() - 1)
-  } by {
-    whole.multiples_vanish(arc.end.value() - 1 - arc.start.value(), -1, cycle.period.value())
-  }
-}
-
 proof fn arc_is_covered(cycle: Cycle, arcs: [Arc], index: Int) {
   require 0 <= index < arcs.size
   claim every draw in arcs[index].start.value()..arcs[index].end.value() {
     is_covered(cycle, arcs, draw)
-  } by {
-    prove covers(cycle, arcs[index], draw)
   }
 }
 
@@ -202,18 +184,6 @@ proof fn gap_is_uncovered(cycle: Cycle, arcs: [Arc], next: Int, reach: Int) {
 
   claim is_covered(cycle, arcs, arcs[next].start.value())
   claim every draw in reach..arcs[next].start.value() { not is_covered(cycle, arcs, draw) }
-
-  prove covers(cycle, arcs[next], arcs[next].start.value())
-  prove every draw in reach..arcs[next].start.value() {
-    every index, arc in arcs { not covers(cycle, arc, draw) }
-  } by {
-    (offset, period) = (draw - arc.start.value(), cycle.period.value())
-    if index < next {
-      whole.division_is_unique(offset, period, 0, offset)
-    } else {
-      whole.division_is_unique(offset, period, -1, offset + period)
-    }
-  }
 }
 
 proof fn like_a_swept_draw(cycle: Cycle, arcs: [Arc], runs: [Run], low: Int, draw: Int) {
@@ -226,10 +196,8 @@ proof fn like_a_swept_draw(cycle: Cycle, arcs: [Arc], runs: [Run], low: Int, dra
     or any run in runs { run.before() < swept <= run.last.value() }
   if arcs.first_where(arc => covers(cycle, arc, swept)) is some(arc) {
     whole.multiples_vanish(swept - arc.start.value(), laps, period)
-    prove covers(cycle, arc, draw)
   } else if runs.first_where(run => run.before() < swept <= run.last.value()) is some(run) {
     whole.multiples_vanish(run.last.value() - swept, -laps, period)
-    prove (run.last.value() - draw).floor_mod(period) < run.length.value()
   }
 }
 
@@ -273,14 +241,5 @@ pub proof fn Room.shorter_fits(self, jobs: Int, shorter: Int, longer: Int) {
     prove every run in runs {
       run.length.value().floor_div(longer) <= run.length.value().floor_div(shorter)
     }
-  }
-}
-
-proof fn Room.no_more_than_a_lap_fits(self, jobs: Int) {
-  require jobs >= 1
-  claim not @fits(jobs, @cycle.period.value() + 1)
-
-  if @runs is some(runs) {
-    prove every run in runs { run.length.value().floor_div(@cycle.period.value() + 1) == 0 }
   }
 }

@@ -98,9 +98,6 @@ proof fn stretch_is_in_room(plan: Plan, job: Int, draw: Int) {
 
   if plan.blocks.find_where(block => block.first_job <= job < block.end_job) is some(index) {
     seed_in_block(plan, index, job)
-    cycle.generator.steps_add(cycle.seed.value(), steps, draw)
-    at = Position { steps: steps + draw }
-    prove not room.is_taken(cycle, plan.room.kept, at.steps)
   }
 }
 

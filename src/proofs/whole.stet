@@ -63,9 +63,6 @@ pub proof fn prefix_divides(primes: [Integer], count: Int) {
   if count < primes.size {
     (earlier, part) = (primes[..primes.size - 1], product_of(primes[..count]))
     prefix_divides(earlier, count)
-    prove earlier[..count] == primes[..count]
-    times = product_of(earlier).floor_div(part) * primes[primes.size - 1].value()
-    division_is_unique(product_of(primes), part, times, 0)
   }
 }
 
@@ -76,7 +73,6 @@ pub proof fn is_among_factors(primes: [Integer], others: [Integer], index: Int) 
   claim any other in others { other.value() == primes[index].value() }
 
   prefix_divides(primes, index + 1)
-  prove primes[..index + 1][..index] == primes[..index]
   times =
     product_of(primes).floor_div(product_of(primes[..index + 1])) * product_of(primes[..index])
   some_prime_divides(others, primes[index].value(), times)
