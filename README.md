@@ -2,7 +2,8 @@
 
 Audits a random number generator of the form `x -> (A x + C) mod M`, without running through its
 sequence. It finds each seed's exact period, its weak low digits and the planes that its outputs
-fall on, and suggests seeds for jobs that need separate stretches.
+fall on, finds jobs that draw the same values, and suggests seeds for jobs that need separate
+stretches.
 
 Build it with `stet release -o out/lcg-audit`.
 
@@ -18,6 +19,11 @@ Build it with `stet release -o out/lcg-audit`.
     job      seed  lead-in       period
     payroll     1        0  536,870,912
     billing  1024        0      524,288  SHORT: 1/1,024 of the longest cycle; REPEATS after draw 524,288
+
+    OVERLAPS
+    job          draws   safe draws
+    payroll  1,000,000  536,870,912
+    billing  1,000,000      524,288
 
     WEAK LOW DIGITS
     For payroll:
@@ -37,11 +43,19 @@ A number may be written as `65539`, `0x5DEECE66D`, `0o13` (octal) or `2^31-1`. A
 decimal. A leading zero, as in `013`, is bad input, since it could be octal or padding. Each term
 can be as large as 5,000 decimal digits, however it's written.
 
-Two jobs can't have the same name, and one with no name is called `job 2` if it comes second. The
-report looks at each job alone, and doesn't say whether two of them draw the same values.
+Two jobs can't have the same name, and one with no name is called `job 2` if it comes second.
+`SEED:DRAWS` or `JOB=SEED:DRAWS` gives a job its own count, which overrides `--draws`. If one job
+has a count, they all need one.
 
 - The **lead-in** is how many values, counting the seed, come before the cycle. A cycle is SHORT if
   another seed has a longer one, or if it's under 1% of the modulus.
+- **Overlaps** are listed for two or more jobs that have counts. A job's **safe draws** are the most
+  that it could make without repeating itself, or drawing a value that another job draws within that
+  job's count. Values in a lead-in count too, and a seed isn't a draw. If a job shares a value
+  within its own count, OVERLAP gives its first such draw, the earliest-listed other job that draws
+  that value, and that job's first draw of it.
+- If a job's period has a **prime factor above 10^13**, its row says `unknown` and NOT CHECKED. The
+  other rows are still exact, since jobs with different periods never share a value.
 - **Low digits** are listed if they repeat sooner than the whole value does. It tries the last 1, 2,
   3, 4, 8, 16, ... digits in each prime base, as long as that power of the base divides the modulus.
   An even modulus has ten in place of five, and five too if nothing else is found. So weak digits in
@@ -70,7 +84,8 @@ report looks at each job alone, and doesn't say whether two of them draw the sam
       4  843041547
 
 It shares out the longest cycle, or the one that `--seed` leads to. Every job has to move to its
-new seed. Separate stretches of a poor generator are still poor, and no plan makes jobs independent.
+new seed, unless you list it as kept (see below). Separate stretches of a poor generator are still
+poor, and no plan makes jobs independent.
 
 A plan for two or more jobs is **CROWDED** if `--draws` is more than the safe draws that `--draws 1`
 would get. The stretches still don't overlap, but they're nearer to equal shares of the cycle, where
@@ -80,9 +95,48 @@ the jobs' values may differ only in their top bits. The plan says how many draws
 
 A refusal names the most that `--draws` can be, and if that would be crowded, this number too.
 
-The exit code is 0 for an answer, whatever it says, 1 for a request that's too large for the cycle,
-2 for bad input, and 3 if the answer couldn't be written. It's 141 if the reader stops early, as
-`head` does.
+## Reseed just the jobs that overlap
+First find them:
+
+    $ out/lcg-audit report -a 65539 -m 2^31 -n 10^7 pay=1 tax=19 ship=17 stock=11 bill=3:10^8
+    ...
+    OVERLAPS
+    job          draws   safe draws
+    pay     10,000,000    7,424,637  OVERLAP: draw 7,424,638 is draw 1 of tax
+    tax     10,000,000            0  OVERLAP: draw 1 is draw 7,424,638 of pay
+    ship    10,000,000    6,529,139  OVERLAP: draw 6,529,140 is draw 1 of stock
+    stock   10,000,000            0  OVERLAP: draw 1 is draw 6,529,140 of ship
+    bill   100,000,000  261,135,795
+    ...
+
+It's enough to move one of each pair. Ask for two new seeds, and list the jobs that keep theirs,
+each with its own count:
+
+    $ out/lcg-audit space -a 65539 -m 2^31 -j 2 -n 10^7 pay=1:10^7 ship=17:10^7 bill=3:10^8
+    Generator: x -> (65539 x + 0) mod 2147483648
+    Cycle: 536,870,912, from seed 1
+    Free of kept jobs: 416,870,912
+    Draws asked for each job: 10,000,000
+    Draws that are safe for each job: 99,587,399
+
+    job  seed
+      1  1416770665
+      2  870088275
+
+With `tax=1416770665` and `stock=870088275`, the report has no OVERLAP.
+
+`--jobs` and `--draws` are for the new jobs alone. Kept jobs may overlap each other, and `space`
+doesn't say if they do. It refuses to keep one whose period has a prime factor above 10^13.
+
+The cycle is chosen just as it is with no kept jobs, and no other is tried. If they draw nothing
+from it, the plan is the same too. Otherwise each new job's stretch has to fit in an unbroken run of
+free values, and even one new job can be CROWDED. If the request doesn't fit, the refusal says that
+kept jobs are in the way, and you may find room on another cycle with `--seed`.
+
+## Exit codes
+The exit code is 0 for an answer, whatever it says, 1 for a request that doesn't fit or a kept job
+that can't be checked, 2 for bad input, and 3 if the answer couldn't be written. It's 141 if the
+reader stops early, as `head` does.
 
 ## How long it takes
 A modulus of up to 64 bits takes a small part of a second, 2^4096 about a second, and 10^4999 about
@@ -92,6 +146,10 @@ further digits take ten times as long. It then says on standard error that it's 
 keeps going. For a number of a thousand digits, that notice takes minutes to come. A modulus with
 hundreds of different primes takes seconds, however small they are. Nothing bounds the wait: 2^128+1
 takes a minute and a half, and 2^256-189 longer.
+
+Checking 10,000 jobs for overlaps, or fitting new ones around them, takes about three seconds on
+2^48 or 2^31-1, whatever their counts. It's slower if the period has a large prime factor. With one
+near 10^13, two jobs take under a second, and 10,000 take half a minute.
 
 ## What's proved, and what's only tested
 These are proved for numbers of any size:
@@ -107,25 +165,36 @@ These are proved for numbers of any size:
 - A seed gets one relation for each number of outputs from 2 to 8. Each holds at every place in the
   seed's sequence, including the lead-in, and has a coefficient that isn't a multiple of the
   modulus.
-- Jobs that start from the suggested seeds never draw a value twice, within the safe number of
-  draws, which is at least the number asked for.
-- A request is refused exactly when jobs times draws is more than the period. That's the period of
-  `--seed`, or with no seed, the longest one. (2^63 jobs or more count as bad input.)
-- A plan is crowded exactly when two or more jobs ask for more than the safe draws of `--draws 1`,
-  which is the number that it then advises. Asking for that number is granted, and isn't crowded.
-  Several jobs that aren't crowded get the seeds that `--draws 1` would get.
+- A job's safe draws are exact: none of them is repeated or drawn by another job, and the next one
+  is. A job with no overlap shares no value with any other, even one that isn't checked. An overlap
+  is the job's first, and names the earliest other job and its first draw of that value.
+- A job goes unchecked, or can't be kept, exactly when its period has a prime factor above 10^13.
+- Jobs that start from the suggested seeds never draw a value twice, or one that a kept job draws,
+  within the safe number of draws, which is at least the number asked for.
+- The cycle is that of `--seed`, or with no seed, the longest one. If no kept job draws from it, a
+  request is too large exactly when jobs times draws is more than its period. Otherwise it's too
+  large exactly when its stretches don't fit the free runs, which are whole and have each free value
+  once. (2^63 jobs or more count as bad input.)
+- A plan is crowded exactly when two or more jobs, or one that kept jobs are in the way of, ask for
+  more than the safe draws of `--draws 1`, which is the number that it then advises. Asking for that
+  number is granted, and isn't crowded. Such jobs get the seeds that `--draws 1` would get, unless
+  they're crowded.
 - No two jobs in a report have the same name.
 - The exit code isn't 0 if writing the answer failed.
 
-Primes, periods, relations, the spacing and the seed with the longest cycle are found by unproved
-code, and checked on every call. It's those checks that are proved, so a faulty search could crash
-or never end, but not break the rules above.
+Primes, periods, relations, the spacing, the seed with the longest cycle and the steps between two
+seeds are found by unproved code, and checked on every call. It's those checks that are proved, so a
+faulty search could crash or never end, but not break the rules above. That an overlap never names
+the job itself is checked on every call too.
 
 The proofs start from the numbers as they were read, and stop at the findings, before those are put
 into words. These are only tested:
 - reading the command line, what number a text such as `2^31-1` stands for, and that a leading zero
   is refused
 - what each job's name is, and that jobs with different names are accepted
+- splitting a job into its name, seed and count, and refusing one that lacks a count that it needs
+- when the OVERLAPS section is shown, and the number that's printed as free of kept jobs
+- the order in which free runs are filled, and how many new jobs each takes
 - printing the CROWDED line for a crowded plan, and the draws that a refusal names
 - printing each finding under the right job, and each suggested seed once, and the other exit codes
 - that the searches succeed, and quickly

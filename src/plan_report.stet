@@ -40,7 +40,8 @@ pub fn refusal(room: Room, jobs: Int, draws: Integer) -> Text {
       + (advice(room, jobs) else "There are more jobs than values")
   }
 
-  "refused: kept jobs are in the way, and the request doesn't fit between them on the cycle from seed {cycle.seed}. "
+  "refused: kept jobs are in the way, and the request doesn't fit between them on the cycle "
+    + "from seed {cycle.seed}. "
     + (advice(room, jobs) else "There's no room for even one draw each")
 }
 
