@@ -149,7 +149,8 @@ takes a minute and a half, and 2^256-189 longer.
 
 Checking 10,000 jobs for overlaps, or fitting new ones around them, takes about three seconds on
 2^48 or 2^31-1, whatever their counts. It's slower if the period has a large prime factor. With one
-near 10^13, two jobs take under a second, and 10,000 take half a minute.
+near 10^13, two jobs take under a second, and 10,000 take half a minute. A report holds every value
+of every lead-in, which is about 6 MB a job for 2^4096 with an even multiplier.
 
 ## What's proved, and what's only tested
 These are proved for numbers of any size:

@@ -1,8 +1,8 @@
 // Finds where jobs draw the same values.
 //
 // Each value gets an address, so that a job's draws become a few spans on one line of numbers. A
-// cycle's values have consecutive addresses from its landmark on, and a value in a lead-in has one
-// apart from any other.
+// cycle's values have consecutive addresses from its landmark on, and a value in a lead-in has a
+// negative one of its own.
 part proofs/overlaps
 
 import big { Integer }
@@ -128,7 +128,7 @@ fn spans_of(index: Int, job: Usage, place: Place) -> List<Span> {
     invariant every earlier in 1..draw { has_draw(spans, index, earlier) }
 
     value = generator.next(value)
-    spans.push(Span.new(index, job, whole.of(draw), value.mul(generator.modulus), whole.of(1)))
+    spans.push(Span.new(index, job, whole.of(draw), value.neg().sub_int(1), whole.of(1)))
   }
 
   // It goes on to the end of the cycle's addresses, and then from their start.

@@ -94,7 +94,7 @@ pub proof fn Cycle.draws_match(self, draw: Int, other: Int) {
   }
 }
 
-pub proof fn Cycle.lead_in_never_returns(self, draw: Int, steps: Int) {
+proof fn Cycle.lead_in_never_returns(self, draw: Int, steps: Int) {
   require 0 <= draw < @lead_in, steps >= 1
   claim @generator.after(@draw(draw), steps) != @draw(draw)
 

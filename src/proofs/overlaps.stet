@@ -2,7 +2,7 @@ part of overlaps
 
 spec fn address_of(course: Cycle, place: Place, draw: Int) -> Int {
   modulus = course.generator.modulus.value()
-  if draw <= course.lead_in_draws() { return course.draw(draw) * modulus }
+  if draw <= course.lead_in_draws() { return -course.draw(draw) - 1 }
   place.landmark.value() * modulus + place.of_draw(course, draw)
 }
 
@@ -148,8 +148,7 @@ spec fn are_placed(generator: Generator, jobs: [Usage], located: [Place?]) -> Bo
   places.are_located(generator, jobs.map(job => job.cycle), located)
 }
 
-// An address is a value and a number of steps from it. That value comes back just if it's a
-// landmark.
+// An address on a cycle tells both its landmark and the steps from there.
 proof fn parts_of_address(
   generator: Generator,
   jobs: [Usage],
@@ -161,28 +160,21 @@ proof fn parts_of_address(
   require are_placed(generator, jobs, located),
     0 <= own < jobs.size == located.size,
     located[own] == place
-  claim if draw > jobs[own].cycle.lead_in_draws() {
-    address_of(jobs[own].cycle, place, draw).floor_div(generator.modulus.value())
-        == place.landmark.value()
-      and address_of(jobs[own].cycle, place, draw).floor_mod(generator.modulus.value())
-        == place.of_draw(jobs[own].cycle, draw)
-  } else {
-    address_of(jobs[own].cycle, place, draw).floor_div(generator.modulus.value())
-      == jobs[own].cycle.draw(draw)
-  }
+  require draw > jobs[own].cycle.lead_in_draws()
+  claim address_of(jobs[own].cycle, place, draw) >= 0
+  claim address_of(jobs[own].cycle, place, draw).floor_div(generator.modulus.value())
+    == place.landmark.value()
+  claim address_of(jobs[own].cycle, place, draw).floor_mod(generator.modulus.value())
+    == place.of_draw(jobs[own].cycle, draw)
 
-  (course, modulus) = (jobs[own].cycle, generator.modulus.value())
+  course = jobs[own].cycle
   places.place_is_on_cycle(generator, jobs.map(job => job.cycle), located, own)
-  if draw > course.lead_in_draws() {
-    whole.division_is_unique(
-      address_of(course, place, draw),
-      modulus,
-      place.landmark.value(),
-      place.of_draw(course, draw),
-    )
-  } else {
-    whole.division_is_unique(address_of(course, place, draw), modulus, course.draw(draw), 0)
-  }
+  whole.division_is_unique(
+    address_of(course, place, draw),
+    generator.modulus.value(),
+    place.landmark.value(),
+    place.of_draw(course, draw),
+  )
 }
 
 proof fn addresses_are_exact(
@@ -213,19 +205,19 @@ proof fn addresses_are_exact(
   generator.steps_add(theirs.seed.value(), other_draw, later)
   places.places_are_exact(generator, courses, located, own, draw + later, other, other_draw + later)
   if located[other] is some(other_place) {
-    parts_of_address(generator, jobs, located, own, place, draw)
-    parts_of_address(generator, jobs, located, other, other_place, other_draw)
-    place.landmark.equals_by_value(other_place.landmark)
     (is_early, is_other_early) =
       (draw <= course.lead_in_draws(), other_draw <= theirs.lead_in_draws())
+    if not is_early { parts_of_address(generator, jobs, located, own, place, draw) }
+    if not is_other_early {
+      parts_of_address(generator, jobs, located, other, other_place, other_draw)
+    }
+
     if not is_early and not is_other_early {
+      place.landmark.equals_by_value(other_place.landmark)
       places.places_are_exact(generator, courses, located, own, draw, other, other_draw)
     } else if not is_other_early {
-      places.place_is_on_cycle(generator, courses, located, other)
       course.lead_in_is_apart(draw, theirs, other_draw)
-      course.lead_in_never_returns(draw, theirs.period.value())
     } else if not is_early {
-      places.place_is_on_cycle(generator, courses, located, own)
       theirs.lead_in_is_apart(other_draw, course, draw)
     }
   }
