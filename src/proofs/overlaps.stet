@@ -213,7 +213,6 @@ proof fn addresses_are_exact(
     }
 
     if not is_early and not is_other_early {
-      place.landmark.equals_by_value(other_place.landmark)
       places.places_are_exact(generator, courses, located, own, draw, other, other_draw)
     } else if not is_other_early {
       course.lead_in_is_apart(draw, theirs, other_draw)
