@@ -1,7 +1,11 @@
 # Notes
 
 ## Open questions about the spec
-None.
+- Is a refusal what you want when the spares don't fit? The ticket allows any `--spare` below 2^63,
+  but spares that carry on far enough come round to job 1, or back to a kept job, which breaks rule
+  4. In the ticket's own example, a third spare's draw 39,164,211 would be job 1's first. So such a
+  request is refused, with the most that `--spare` can be. That's so even if another free run has
+  room, since the ticket says where each spare goes.
 
 ## Rules that must always hold
 1. The period that I'm given is the smallest true one, and the lead-in is counted separately. The
@@ -9,17 +13,18 @@ None.
 2. The factors that I'm given are primes, and multiply to my modulus.
 3. A relation among consecutive outputs holds exactly, for my whole sequence.
 4. Within their safe draws, jobs that use the suggested seeds never draw the same value as each
-   other, or as a job that I keep.
+   other, or as a job that I keep. A spare is a suggested seed too.
 5. A request that's too large for the cycle is refused, and one that fits is granted. If I name no
    seed and keep no job, it's granted if it fits any of the generator's cycles. Around kept jobs,
    it's granted exactly when its stretches fit the chosen cycle's free runs, unless one of those
-   jobs can't be checked.
+   jobs can't be checked. Spares fit if the stretches that carry on from the last job's are free.
 6. I get my answer without waiting for the generator to run through its sequence.
 7. A number that could be octal or decimal is never guessed at.
 8. A plan for several jobs that has no CROWDED line has just the seeds that `--draws 1` would get.
    Asking for the draws that I'm told will avoid crowding is always granted, and never crowded.
 9. A job's safe draws in a report are exact, and a checked job with no OVERLAP shares no value with
    any other.
+10. Asking for spares never changes a job's seed or its safe draws.
 
 ## Other rules that a user would notice
 - The outputs are the generator's whole values. A job that scales them or drops their low bits has
@@ -60,3 +65,5 @@ None.
 - Around kept jobs, the greatest length for which the free runs hold a stretch for each new job
   takes the place of an equal share. The longest run is filled first, and of equal runs, the one
   whose last value is smaller. Each is filled from its end, so the slack follows a kept job.
+- Jobs that don't fit are refused for that, whatever `--spare` is. If the draws that the refusal
+  names would leave too little room for the spares, it also says how many each would allow.
