@@ -3,7 +3,7 @@ part proofs/stretches
 
 import big { Integer }
 import ./cycles { Usage }
-import ./generator { Position }
+import ./generator { Generator, Position }
 import ./room { Room, Run }
 import ./whole
 
@@ -185,10 +185,7 @@ pub fn Plan.seeds(self, first: Int, end: Int) -> List<Integer> {
     (from, to) = (max(first, block.first_job), min(end, block.end_job))
     if from >= to { continue }
 
-    // Going back is the same as going on round the rest of the cycle.
-    stride = generator.leap(
-      whole.remainder(@spacing.mul_int(if block.goes_back { -1 } else { 1 }), cycle.period)
-    )
+    stride = @stride(block)
     proof seed_in_block(self, index, from)
     var seed = generator.jump(cycle.seed, block.edge.add(@spacing.mul_int(block.offset(from))))
     for job in from..to {
@@ -198,6 +195,44 @@ pub fn Plan.seeds(self, first: Int, end: Int) -> List<Integer> {
       seed = stride.next(seed)
       proof next_seed(self, index, job)
     }
+  }
+
+  seeds
+}
+
+// Leaps from one of the block's seeds to the next. Going back is the same as going on round the
+// rest of the cycle.
+fn Plan.stride(self, block: Block) -> Generator {
+  steps = @spacing.mul_int(if block.goes_back { -1 } else { 1 })
+  @room.cycle.generator.leap(whole.remainder(steps, @room.cycle.period))
+}
+
+// Spares carry on the last block, so they have what it leaves of its run, or of the whole cycle.
+// One more would draw a value of a kept job, or of the first job.
+pub fn Plan.most_spares(self) -> Integer {
+  last = @blocks.size - 1
+  length = if @room.runs is some(runs) { runs[last].length } else { @room.cycle.period }
+  whole.quotient(length, @spacing).sub_int(@jobs - @blocks[last].first_job)
+}
+
+pub fn Plan.has_room_for(self, spares: Int) -> Bool {
+  not whole.is_less(@most_spares(), whole.of(spares))
+}
+
+// Returns the seeds of the spares in `first..end`, which are numbered from 0.
+pub fn Plan.spare_seeds(self, first: Int, end: Int) -> List<Integer> {
+  require 0 <= first <= end, @has_room_for(end)
+
+  (cycle, block) = (@room.cycle, @blocks[@blocks.size - 1])
+  stride = @stride(block)
+
+  // This starts from the seed before the first one, which may be the last job's.
+  offset = whole.of(block.offset(@jobs - 1)).add_int(if block.goes_back { -first } else { first })
+  var seed = cycle.generator.jump(cycle.seed, block.edge.add(@spacing.mul(offset)))
+  var seeds = List<Integer>()
+  for _ in first..end {
+    seed = stride.next(seed)
+    seeds.push(seed)
   }
 
   seeds

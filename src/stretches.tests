@@ -80,3 +80,56 @@ test "within their safe draws, new jobs avoid kept ones and each other" (
     expect granted.seeds(0, jobs / 2) + granted.seeds(jobs / 2, jobs) == granted.seeds(0, jobs)
   }
 }
+
+// Walks on or back from the last job's seed, and lists spares until one would share a value.
+fn walked_spares(toy: Toy, kept: [ToyJob], seeds: [Int], safe: Int) -> List<Int> {
+  (lead_in, period) = toy.walk()
+  values = toy.run(lead_in + period).split_off(lead_in)
+  var taken = Set.of(kept.flat_map(job => job.drawn(toy)))
+  step = if taken.has_any(Set.of(values)) { -safe } else { safe }
+  for seed in seeds { taken.extend(ToyJob { seed, draws: safe }.drawn(toy)) }
+  var spares = List<Int>(), at = values.find(seeds[seeds.size - 1]) else panic("it's on the cycle")
+  loop {
+    at = (at + step).floor_mod(period)
+    drawn = ToyJob { seed: values[at], draws: safe }.drawn(toy)
+    if drawn.any(value => taken.has(value)) { return spares }
+    taken.extend(drawn)
+    spares.push(values[at])
+  }
+}
+
+fn small(number: Integer) -> Int { number.to_int() else panic("it's small") }
+
+fn expect_spares_as_walked(toy: Toy, jobs: Int, kept: [ToyJob]) {
+  factored = Factored.new(toy.real())
+  short = kept.first_items(4).map(job => ToyJob { ..job, draws: job.draws % 9 + 1 })
+  room =
+    Room.new(factored, factored.cycle(whole.of(toy.seed)), short.map(job => job.real(factored)))
+  most = small(room.share(jobs))
+  for asked in [1, most * 3 / 4, most].filter(draws => 1 <= draws <= most) {
+    granted = plan(room, jobs, whole.of(asked)) else panic("it fits")
+    walked = walked_spares(toy, short, granted.seeds(0, jobs).map(small), small(granted.spacing))
+    expect granted.has_room_for(walked.size) and not granted.has_room_for(walked.size + 1)
+    for first in 0..=walked.size {
+      expect granted.spare_seeds(first, walked.size).map(small) == walked[first..]
+    }
+  }
+}
+
+test "spares agree with a walk" (dice: Dice, jobs: Jobs, kept: List<ToyJob>) {
+  expect_spares_as_walked(dice.toy(), jobs, [])
+  expect_spares_as_walked(dice.toy(), jobs, kept)
+}
+
+// These have few cycles, so kept jobs are mostly in the way. Two of them have lead-ins.
+test "spares agree with a walk, around kept jobs" (seed: u8, jobs: Jobs, kept: List<ToyJob>) {
+  (multiplier, increment, modulus) = each((6, 1, 2000), (10, 3, 162), (5, 1, 256), (1, 1, 97))
+  toy = Toy { multiplier, increment, modulus, seed: Int(seed) % modulus }
+  expect_spares_as_walked(toy, jobs, kept)
+}
+
+test "jobs and spares may number 2^63 or more between them" {
+  room = empty_room(written("1", "1", "2^128"), 0)
+  granted = plan(room, Int.max_value(), number("1")) else panic("it fits")
+  expect granted.spare_seeds(1, 2) == [granted.spacing.mul(number("2^63"))]
+}
