@@ -17,6 +17,7 @@ import ./whole
 // Audits the random number generator x -> (A x + C) mod M.
 // A number may be written as 65539, 0x5DEECE66D, 0o13 (octal) or 2^31-1.
 // A job may have its own number of draws, as in SEED:DRAWS or JOB=SEED:DRAWS.
+// With --spare N, space also lists N spare seeds below the jobs' own.
 data Options {
   multiplier: Text,       // what the generator multiplies by
   increment: Text = "0",  // what it then adds
@@ -42,13 +43,14 @@ Options is cli.Cli {
 }
 
 data Space {
-  jobs: Text,   // how many new jobs need a seed
-  draws: Text,  // how many values each new job draws
-  seed: Text?,  // share out this seed's cycle, in place of the longest one
+  jobs: Text,         // how many new jobs need a seed
+  draws: Text,        // how many values each new job draws
+  seed: Text?,        // share out this seed's cycle, in place of the longest one
+  spare: Text = "0",  // how many spare seeds to list below the plan
 }
 
 Space is cli.Cli {
-  jobs as "-j --jobs N", draws as "-n --draws N", seed as "-s --seed SEED"
+  jobs as "-j --jobs N", draws as "-n --draws N", seed as "-s --seed SEED", spare as "--spare N"
 }
 
 // The ways that a run can fail. Each one holds the message for the user.
@@ -108,6 +110,14 @@ fn read_job_count(text: Str) -> Int {
   claim if succeeds { result >= 1 and is_count_of(result, text) }
 
   read_count("--jobs", text).to_int() else fail Failure.bad_input("--jobs has to be below 2^63")
+}
+
+fn read_spare_count(text: Str) -> Int {
+  claim if succeeds { result >= 0 and is_count_of(result, text) }
+
+  count = read_number("--spare", text)
+  if whole.is_less(count, whole.of(0)) { fail Failure.bad_input("--spare can't be negative") }
+  count.to_int() else fail Failure.bad_input("--spare has to be below 2^63")
 }
 
 spec fn is_count_of(count: Int, typed: Str) -> Bool {
@@ -225,9 +235,10 @@ spec fn is_requested(options: Space, cycle: Cycle, jobs: Int, draws: Integer) ->
 }
 
 fn run_space(generator: Generator, kept: [Text], options: Space) {
-  claim before plan_report.write(plan, _) {
+  claim before plan_report.write(plan, spares, _) {
     plan.room.cycle.generator == generator
       and is_requested(options, plan.room.cycle, plan.jobs, plan.draws)
+      and is_count_of(spares, options.spare)
   }
 
   // A request that fits is never refused. With no seed and no kept jobs, that's one that fits any
@@ -238,19 +249,32 @@ fn run_space(generator: Generator, kept: [Text], options: Space) {
       and not room.fits(jobs, draws.value())
   }
 
-  claim if fails :refused(_) { plan_report.refusal called }
+  // Spares are refused only if the plan has no room for that many.
+  claim before plan_report.spare_refusal(plan) {
+    plan.room.cycle.generator == generator
+      and is_requested(options, plan.room.cycle, plan.jobs, plan.draws)
+      and value_of(options.spare) is some(spares)
+      and spares.value() > plan.most_spares().value()
+  }
+
+  claim if fails :refused(_) {
+    plan_report.refusal called or plan_report.spare_refusal called
+  }
+
   claim if succeeds { plan_report.write called }
 
   jobs = read_job_count(options.jobs)
   draws = read_count("--draws", options.draws)
   seed = if options.seed is some(text) { read_seed("--seed", text) } else { none }
+  spares = read_spare_count(options.spare)
   kept_jobs = read_kept_jobs(kept)
   factored = Factored.new(generator)
   cycle = if seed is some(given) { factored.cycle(given) } else { extremes.longest(factored) }
   room = find_room(factored, cycle, kept_jobs)
   plan = stretches.plan(room, jobs, draws)
     else fail Failure.refused(plan_report.refusal(room, jobs, draws))
-  print(add => plan_report.write(plan, add))
+  if not plan.has_room_for(spares) { fail Failure.refused(plan_report.spare_refusal(plan)) }
+  print(add => plan_report.write(plan, spares, add))
 }
 
 fn print(write: fn(fn([u8]) fails io.Error) fails io.Error) {

@@ -78,6 +78,7 @@ test "a number means the same in every notation, wherever it's given" (number: S
     "report -a # -c # -m #+999 -n # # pay=# #:# tax=#:#",
     "space -a # -c # -m #+999 -j # -n # -s #",
     "space -a # -c # -m #+999 -j 1 -n 1 #:# pay=1:#",
+    "space -a 1 -c 1 -m 2^20 -j 99 -n 1 --spare #",
   )
   notation =
     each("0x{number.hex(1)}", "0o{number.to_radix(8, 1)}", "{number}^1", "2^6-{64 - number}")
@@ -120,6 +121,7 @@ test "a leading zero is refused wherever a number goes" with scenarios {
     ("--jobs", "space -a 5 -m 8 -j # -n 1"),
     ("--draws", "space -a 5 -m 8 -j 1 -n #"),
     ("--seed", "space -a 5 -m 8 -j 1 -n 1 -s #"),
+    ("--spare", "space -a 5 -m 8 -j 1 -n 1 --spare #"),
     ("the seed of job 1", "space -a 5 -m 8 -j 1 -n 1 #:1"),
     ("the number of draws of job 1", "space -a 5 -m 8 -j 1 -n 1 1:#"),
   )
@@ -728,6 +730,139 @@ test "a request's numbers are checked" with scenarios {
     expect run_command("space -a 5 -m 8 -j 1 -n 0") == bad_input("--draws has to be at least 1")
     expect run_command("space -a 5 -m 8 -j 1 -n 1 -s 0-1") == bad_input("--seed can't be negative")
   })
+}
+
+test "spares come below the jobs, in a table of their own" with scenarios {
+  with_tool(() => {
+    expected = """
+      Generator: x -> (65539 x + 0) mod 2147483648
+      Cycle: 536,870,912, from seed 1
+      Draws asked for each job: 1,000,000
+      Draws that are safe for each job: 82,951,117
+
+      job  seed
+        1  1
+        2  1227889875
+        3  677303785
+        4  843041547
+
+      spare  seed
+          1  433688081
+          2  369751043
+      """
+    expect run_command("space -a 65539 -m 2^31 --jobs 4 --draws 10^6 --spare 2")
+      == CommandResult { stdout: expected + "\n" }
+  })
+}
+
+// The answer is the plan that has no spares, and then these rows.
+fn expect_spares(request: Str, spares: Str, rows: Str) {
+  alone = run_command("space {request}")
+  expect alone.exit_code == 0
+  expect run_command("space {request} --spare {spares}")
+    == CommandResult { stdout: "{alone.stdout}\nspare  seed\n{rows}" }
+}
+
+test "spares' numbers are right-aligned" with scenarios {
+  with_tool(() => {
+    rows = """
+          1  35941504933076
+          2  253467413919007
+          3  250503015944910
+          4  18247650973969
+          5  152733611605848
+          6  217722199977043
+          7  213280409515250
+          8  161177982414693
+          9  149279333485084
+         10  202259250632391
+      """
+    expect_spares("-a 0x5DEECE66D -c 11 -m 2^48 -j 20 -n 10^9", "0o12", rows + "\n")
+  })
+}
+
+test "spares carry on after a lead-in, and in a crowded plan" with scenarios {
+  with_tool(() => {
+    expect_spares("-a 6 -c 1 -m 400 -s 0 -j 5 -n 2", "2", "    1  99\n    2  227\n")
+    expect_spares(
+      "-a 16807 -m 2^31-1 -j 10 -n 150000000",
+      "2^1",
+      "    1  657464134\n    2  1156880744\n",
+    )
+  })
+}
+
+test "spares go backward only if kept jobs are in the way" with scenarios {
+  with_tool(() => {
+    expect_spares(
+      "-a 65539 -m 2^31 -j 4 -n 10^7 pay=1:10^7 ship=17:10^7",
+      "2",
+      "    1  1499889139\n    2  1001077641\n",
+    )
+    expect_spares("-a 65539 -m 2^31 -j 3 -n 10^6 odd=5:10^8", "1", "    1  1311387483\n")
+  })
+}
+
+test "asking for no spares changes nothing" with scenarios {
+  request = each("-j 2 -n 1000", "-j 2 -n 2^31", "-j 2 -n 2^32", "-j 1 -n 1 1:2^32")
+  with_tool(() => {
+    expect run_command("space -a 69069 -c 1 -m 2^32 {request} --spare 0")
+      == run_command("space -a 69069 -c 1 -m 2^32 {request}")
+  })
+}
+
+fn too_many_spares(most: Int, owner: Str) -> CommandResult {
+  CommandResult {
+    exit_code: 1,
+    stderr: "lcg-audit: refused: spare {most + 1} would draw the same values as {owner}. "
+      + "The most that --spare can be is {most}\n",
+  }
+}
+
+test "spares that would come round to the first job are refused" with scenarios {
+  with_tool(() => {
+    for spares in ["3", "2^63-1"] {
+      expect run_command("space -a 65539 -m 2^31 -j 4 -n 10^6 --spare {spares}")
+        == too_many_spares(2, "job 1")
+    }
+
+    expect run_command("space -a 65539 -m 2^31 -j 1 -n 1 --spare 1") == too_many_spares(0, "job 1")
+
+    // These fill the cycle to its last value.
+    expect_spares("-a 1 -c 1 -m 6 -j 3 -n 1", "3", "    1  3\n    2  4\n    3  5\n")
+    expect run_command("space -a 1 -c 1 -m 6 -j 3 -n 1 --spare 4") == too_many_spares(3, "job 1")
+  })
+}
+
+// This counts up, so the free runs are 1 to 6 and 8 to 19. The last job draws 4 to 6.
+test "spares that would reach a kept job are refused, even if another run has room" with scenarios {
+  request = "-a 1 -c 1 -m 20 -j 3 -n 1 19:1 6:1"
+  with_tool(() => {
+    expect_spares(request, "1", "    1  0\n")
+    expect run_command("space {request} --spare 2") == too_many_spares(1, "a kept job")
+  })
+}
+
+test "the number of spares is checked" with scenarios {
+  request = "space -a 5 -m 8 -j 1 -n 1"
+  with_tool(() => {
+    expect run_command("{request} --spare 0-1") == bad_input("--spare can't be negative")
+    expect run_command("{request} --spare 2^63") == bad_input("--spare has to be below 2^63")
+    for spares in ["-1", "two", "''"] {
+      expect run_command("{request} --spare {spares}") == bad_input(
+        "--spare has to be a number such as 65539, 0x5DEECE66D or 2^31-1, of at most 5,000 digits"
+      )
+    }
+
+    expect run_command("space -a 65539 -m 2^31 -j 4 -n 10^6 --spare 02")
+      == bad_input("--spare has a leading zero in 02. Write 2 for decimal, or 0o2 for octal")
+    expect run_command("report -a 5 -m 8 --spare 1").exit_code == 2
+  })
+}
+
+test "the help mentions spares" with scenarios {
+  command = each("--help", "space --help")
+  with_tool(() => { expect run_command(command).stdout.contains("--spare N") })
 }
 
 test "a reader that goes away ends the tool with 141" with scenarios {

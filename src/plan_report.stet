@@ -5,11 +5,12 @@ import ./room { Room }
 import ./stretches { Plan }
 import ./whole
 
-const jobs_per_piece = 4096
+const seeds_per_piece = 4096
 
-// Passes on the text a piece at a time, so that memory doesn't grow with the number of jobs.
-pub fn write<E>(plan: Plan, add: fn([u8]) fails E) {
-  width = max("job".size, "{plan.jobs}".size)
+// Passes on the text a piece at a time, so that memory doesn't grow with the number of seeds.
+pub fn write<E>(plan: Plan, spares: Int, add: fn([u8]) fails E) {
+  proved require plan.has_room_for(spares)
+
   add("Generator: {plan.room.cycle.generator.formula()}\n")
   add("Cycle: {with_commas(plan.room.cycle.period)}, from seed {plan.room.cycle.seed}\n")
   if not plan.room.kept.is_empty() {
@@ -22,12 +23,32 @@ pub fn write<E>(plan: Plan, add: fn([u8]) fails E) {
     add("CROWDED: the jobs may draw related values in step. To avoid it, keep --draws to {fewer}\n")
   }
 
-  add("\n{"job".pad_start(width)}  seed\n")
-  for first in 0..plan.jobs by jobs_per_piece {
-    for index, seed in plan.seeds(first, first + min(jobs_per_piece, plan.jobs - first)) {
+  write_table("job", plan.jobs, (first, end) => plan.seeds(first, end), add)
+  if spares > 0 {
+    write_table("spare", spares, (first, end) => plan.spare_seeds(first, end), add)
+  }
+}
+
+fn write_table<E>(
+  heading: Str,
+  rows: Int,
+  seeds_in: fn(Int, Int) -> List<Integer>,
+  add: fn([u8]) fails E,
+) {
+  width = max(heading.size, "{rows}".size)
+  add("\n{heading.pad_start(width)}  seed\n")
+  for first in 0..rows by seeds_per_piece {
+    for index, seed in seeds_in(first, first + min(seeds_per_piece, rows - first)) {
       add("{"{first + index + 1}".pad_start(width)}  {seed}\n")
     }
   }
+}
+
+pub fn spare_refusal(plan: Plan) -> Text {
+  owner = if plan.room.runs is none { "job 1" } else { "a kept job" }
+  most = plan.most_spares()
+  "refused: spare {most.add_int(1)} would draw the same values as {owner}. "
+    + "The most that --spare can be is {most}"
 }
 
 pub fn refusal(room: Room, jobs: Int, draws: Integer) -> Text {
