@@ -243,7 +243,7 @@ fn run_space(generator: Generator, kept: [Text], options: Space) {
 
   // A request that fits is never refused. With no seed and no kept jobs, that's one that fits any
   // cycle at all.
-  claim before plan_report.refusal(room, jobs, draws) {
+  claim before plan_report.refusal(room, jobs, draws, _) {
     room.cycle.generator == generator
       and is_requested(options, room.cycle, jobs, draws)
       and not room.fits(jobs, draws.value())
@@ -272,7 +272,7 @@ fn run_space(generator: Generator, kept: [Text], options: Space) {
   cycle = if seed is some(given) { factored.cycle(given) } else { extremes.longest(factored) }
   room = find_room(factored, cycle, kept_jobs)
   plan = stretches.plan(room, jobs, draws)
-    else fail Failure.refused(plan_report.refusal(room, jobs, draws))
+    else fail Failure.refused(plan_report.refusal(room, jobs, draws, spares))
   if not plan.has_room_for(spares) { fail Failure.refused(plan_report.spare_refusal(plan)) }
   print(add => plan_report.write(plan, spares, add))
 }

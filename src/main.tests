@@ -843,6 +843,26 @@ test "spares that would reach a kept job are refused, even if another run has ro
   })
 }
 
+test "a refusal says if the draws that it names leave too little room for the spares"
+    with scenarios {
+  request = "space -a 69069 -c 1 -m 2^32 -j 4 -n 2^31"
+  fullest = ". With --draws 1073741824, the most that --spare can be is 0"
+  roomy = ". With --draws 663608943, the most that --spare can be is 2"
+  with_tool(() => {
+    alone = run_command(request)
+    expect run_command("{request} --spare 2")
+      == CommandResult { ..alone, stderr: "{alone.stderr.trim_end()}{fullest}\n" }
+    expect run_command("{request} --spare 3")
+      == CommandResult { ..alone, stderr: "{alone.stderr.trim_end()}{fullest}{roomy}\n" }
+
+    // Seven jobs of one draw each leave room for six spares here.
+    small = "space -a 1 -c 1 -m 13 -j 7 -n 2"
+    expect run_command("{small} --spare 6") == run_command(small)
+    expect run_command("{small} --spare 7").stderr
+      .ends_with("can be is 1. With --draws 1, the most that --spare can be is 6\n")
+  })
+}
+
 test "the number of spares is checked" with scenarios {
   request = "space -a 5 -m 8 -j 1 -n 1"
   with_tool(() => {

@@ -51,28 +51,36 @@ pub fn spare_refusal(plan: Plan) -> Text {
     + "The most that --spare can be is {most}"
 }
 
-pub fn refusal(room: Room, jobs: Int, draws: Integer) -> Text {
+pub fn refusal(room: Room, jobs: Int, draws: Integer, spares: Int) -> Text {
   proved require jobs >= 1
 
   cycle = room.cycle
   if room.runs is none {
     return "refused: the request needs {with_commas(draws.mul_int(jobs))} values, but the cycle from seed "
       + "{cycle.seed} has only {with_commas(cycle.period)}. "
-      + (advice(room, jobs) else "There are more jobs than values")
+      + (advice(room, jobs, spares) else "There are more jobs than values")
   }
 
   "refused: kept jobs are in the way, and the request doesn't fit between them on the cycle "
     + "from seed {cycle.seed}. "
-    + (advice(room, jobs) else "There's no room for even one draw each")
+    + (advice(room, jobs, spares) else "There's no room for even one draw each")
 }
 
 // Says how many draws would fit, if any would.
-fn advice(room: Room, jobs: Int) -> Text? {
+fn advice(room: Room, jobs: Int, spares: Int) -> Text? {
   proved require jobs >= 1
 
   most = room.share(jobs)
   if most.is_zero() { return none }
   fullest = stretches.plan(room, jobs, most) else panic("a share fits")
-  roomier = fullest.draws_to_avoid_crowding().map(fewer => ", or {fewer} without crowding")
-  "The most that --draws can be is {most}{roomier else ""}"
+  text = "The most that --draws can be is {most}"
+  fewer = fullest.draws_to_avoid_crowding() else return text + spare_limit(fullest, spares)
+  roomy = stretches.plan(room, jobs, fewer) else panic("fewer draws fit too")
+  "{text}, or {fewer} without crowding{spare_limit(fullest, spares)}{spare_limit(roomy, spares)}"
+}
+
+// Warns if taking the advice would only lead to a refusal of the spares.
+fn spare_limit(advised: Plan, spares: Int) -> Text {
+  if advised.has_room_for(spares) { return "" }
+  ". With --draws {advised.draws}, the most that --spare can be is {advised.most_spares()}"
 }
