@@ -58,6 +58,30 @@ def is_crowded(period, jobs, draws):
     return jobs >= 2 and draws > spacing(period, jobs, 1)
 
 
+def check_spares(generator, request, plan, taken=frozenset()):
+    """Places spares as the ticket says, until one would share a value with anything before it."""
+    safe = int(re.search(r"safe for each job: (.*)", plan)[1].replace(",", ""))
+    seeds = [int(seed) for seed in re.findall(r"^ *\d+  (\d+)$", plan, re.M)]
+    cycle = values(generator, seeds[-1], walk(generator, seeds[-1])[1])
+    step, owner = (safe, "job 1") if taken.isdisjoint(cycle) else (-safe, "a kept job")
+    drawn = {value for seed in seeds for value in values(generator, seed, safe + 1)[1:]} | taken
+    rows = []
+    while True:
+        seed = cycle[(len(rows) + 1) * step % len(cycle)]
+        stretch = values(generator, seed, safe + 1)[1:]
+        if not drawn.isdisjoint(stretch):
+            break
+        drawn.update(stretch)
+        rows.append(f"{len(rows) + 1:5}  {seed}\n")
+
+    granted = audit(generator, *request, "--spare", len(rows))
+    table = "\nspare  seed\n" + "".join(rows) if rows else ""
+    assert (granted.returncode, granted.stdout, granted.stderr) == (0, plan + table, ""), granted
+    refusal = audit(generator, *request, "--spare", len(rows) + 1)
+    assert (refusal.returncode, refusal.stdout) == (1, ""), refusal
+    assert refusal.stderr.endswith(f"{owner}. The most that --spare can be is {len(rows)}\n"), refusal
+
+
 def check_stretches(generator, seed, jobs, period):
     """With no seed, the period is the longest that any seed has."""
     request = ["space", "-j", jobs] + ([] if seed is None else ["-s", seed])
@@ -90,6 +114,7 @@ def check_stretches(generator, seed, jobs, period):
         assert safe >= asked and [int(job) for job, _ in rows] == list(range(1, jobs + 1)), plan
         drawn = {value for _, start in rows for value in values(generator, int(start), safe + 1)[1:]}
         assert len(drawn) == jobs * safe, plan
+        check_spares(generator, [*request, "-n", asked], plan)
 
 
 def free_runs(cycle, taken):
@@ -145,6 +170,7 @@ def check_kept(generator, seed, jobs, kept):
         ], granted
         drawn = {value for start in seeds[:jobs] for value in values(generator, start, safe + 1)[1:]}
         assert len(drawn - taken) == jobs * safe, granted
+        check_spares(generator, [*request, "-n", asked, *operands], granted.stdout, taken)
 
 
 rng = random.Random(1)

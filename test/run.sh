@@ -47,6 +47,11 @@ expect_exit 0 timeout 60 "$PROGRAM" space -a 6364136223846793005 -c 1 -m 2^64 -j
 expect_exit 0 timeout 60 "$PROGRAM" space -a 5 -c 1 -m 2^64 -j 2^20 -n 2^44
 [ "$(grep -c '^CROWDED: ' out)" = 1 ]
 
+# The spares' numbers are wider than their heading here.
+expect_exit 0 timeout 60 "$PROGRAM" space -a 5 -c 1 -m 2^64 -j 200000 -n 1 --spare 100000
+[ "$(awk '/^ *[0-9]/ { print $2 }' out | sort -u | wc -l)" -eq 300000 ]
+[ "$(tail -n 100001 out | head -n 1)" = ' spare  seed' ]
+
 # Names aren't compared pair by pair.
 expect_exit 2 timeout 60 "$PROGRAM" report -a 5 -m 8 $(seq 50000) 'job 1=1'
 expect_text err '"job 1" is used twice'
@@ -62,3 +67,6 @@ for jobs in 2 1000000000000; do
   expect_exit 3 without_output space -a 5 -c 1 -m 2^64 -j $jobs -n 1
   expect_text err 'lcg-audit: the output is incomplete'
 done
+
+expect_exit 3 without_output space -a 5 -c 1 -m 2^128 -j 2^63-1 -n 1 --spare 2^62
+expect_text err 'lcg-audit: the output is incomplete'
