@@ -241,6 +241,11 @@ fn run_space(generator: Generator, kept: [Text], options: Space) {
       and is_count_of(spares, options.spare)
   }
 
+  // The plan is the one that the jobs alone would get, so spares change no seed or safe draws.
+  claim before plan_report.write(plan, _, _) {
+    stretches.plan(plan.room, plan.jobs, plan.draws) == plan
+  }
+
   // A request that fits is never refused. With no seed and no kept jobs, that's one that fits any
   // cycle at all.
   claim before plan_report.refusal(room, jobs, draws, _) {
@@ -254,7 +259,7 @@ fn run_space(generator: Generator, kept: [Text], options: Space) {
     plan.room.cycle.generator == generator
       and is_requested(options, plan.room.cycle, plan.jobs, plan.draws)
       and value_of(options.spare) is some(spares)
-      and spares.value() > plan.most_spares().value()
+      and spares.value() > plan.spares_that_fit()
   }
 
   claim if fails :refused(_) {

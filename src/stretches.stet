@@ -56,6 +56,105 @@ pub proof fn kept_values_are_avoided(plan: Plan, job: Int, draw: Int, kept: Usag
   stretch_is_in_room(plan, job, draw)
 }
 
+// The proofs below show that this many spares are safe, and that one more isn't.
+pub spec fn Plan.spares_that_fit(self) -> Int {
+  block = @blocks.last() else return 0
+  last_run_length(@room, @blocks).floor_div(@spacing.value()) - (@jobs - block.first_job)
+}
+
+// Spares are numbered from 0 too.
+pub spec fn Plan.spare_of(self, spare: Int) -> Int { @room.cycle.draw(steps_to_spare(self, spare)) }
+
+// Each spare is the safe draws on from the seed before it, or back if kept jobs are in the way.
+pub proof fn spares_carry_on(plan: Plan, spare: Int) {
+  spec previous = if spare == 0 { plan.seed_of(plan.jobs - 1) } else { plan.spare_of(spare - 1) }
+
+  require 0 <= spare < plan.spares_that_fit()
+
+  claim if plan.room.runs is none {
+    plan.room.cycle.generator.after(previous, plan.spacing.value()) == plan.spare_of(spare)
+  } else {
+    plan.room.cycle.generator.after(plan.spare_of(spare), plan.spacing.value()) == previous
+  }
+
+  cycle = plan.room.cycle
+  spare_is_in_room(plan, spare - 1)
+  spare_is_in_room(plan, spare)
+  seed_in_block(plan, plan.blocks.size - 1, plan.jobs - 1)
+  cycle.generator.steps_add(
+    cycle.seed.value(),
+    steps_to_spare(plan, spare - 1),
+    plan.spacing.value(),
+  )
+  cycle.generator.steps_add(cycle.seed.value(), steps_to_spare(plan, spare), plan.spacing.value())
+}
+
+// A spare that's granted never draws a value that a job does,
+pub proof fn spares_avoid_jobs(plan: Plan, spare: Int, draw: Int, job: Int, job_draw: Int) {
+  require 0 <= spare < plan.spares_that_fit(), 1 <= draw <= plan.spacing.value()
+  require 0 <= job < plan.jobs, 1 <= job_draw <= plan.spacing.value()
+  claim plan.room.cycle.generator.after(plan.spare_of(spare), draw)
+    != plan.room.cycle.generator.after(plan.seed_of(job), job_draw)
+
+  spare_draw_is_free(plan, spare, draw)
+  stretch_is_in_room(plan, job, job_draw)
+  spare_is_apart(plan, spare, job)
+  plan.room.cycle.draws_match(steps_to_spare(plan, spare) + draw, steps_to(plan, job) + job_draw)
+}
+
+// or that it or another spare has drawn,
+pub proof fn spares_never_repeat(plan: Plan, spare: Int, draw: Int, other: Int, other_draw: Int) {
+  require 0 <= spare < plan.spares_that_fit(), 1 <= draw <= plan.spacing.value()
+  require 0 <= other < plan.spares_that_fit(), 1 <= other_draw <= plan.spacing.value()
+  require spare != other or draw != other_draw
+  claim plan.room.cycle.generator.after(plan.spare_of(spare), draw)
+    != plan.room.cycle.generator.after(plan.spare_of(other), other_draw)
+
+  spare_draw_is_free(plan, spare, draw)
+  spare_draw_is_free(plan, other, other_draw)
+  spares_are_apart(plan, spare, other)
+  plan.room.cycle.draws_match(
+    steps_to_spare(plan, spare) + draw,
+    steps_to_spare(plan, other) + other_draw,
+  )
+}
+
+// or that a kept job draws.
+pub proof fn spares_avoid_kept_values(plan: Plan, spare: Int, draw: Int, kept: Usage) {
+  require 0 <= spare < plan.spares_that_fit(), 1 <= draw <= plan.spacing.value()
+  require plan.room.kept.has(kept)
+  claim not kept.takes(plan.room.cycle.generator.after(plan.spare_of(spare), draw))
+
+  spare_draw_is_free(plan, spare, draw)
+}
+
+// No spare is refused needlessly: the stretch after the last one has the first job's first draw, or
+// a kept job's value.
+pub proof fn one_more_spare_overlaps(plan: Plan) {
+  spec cycle = plan.room.cycle
+  spec steps = steps_to_spare(plan, plan.spares_that_fit())
+
+  claim any draw in 1..=plan.spacing.value() {
+    if plan.room.runs is none {
+      cycle.draw(steps + draw) == cycle.generator.after(plan.seed_of(0), 1)
+    } else {
+      room.is_taken(cycle, plan.room.kept, steps + draw)
+    }
+  }
+
+  if plan.room.runs is some(runs) {
+    draw = runs[plan.blocks.size - 1].before() - steps
+    prove 1 <= draw <= plan.spacing.value() and room.is_taken(cycle, plan.room.kept, steps + draw)
+  } else {
+    draw = cycle.lead_in + cycle.period.value() + 1 - steps
+    seed_in_block(plan, 0, 0)
+    stretch_is_in_room(plan, 0, 1)
+    cycle.draws_match(cycle.lead_in + 1, steps + draw)
+    prove 1 <= draw <= plan.spacing.value()
+      and cycle.draw(steps + draw) == cycle.generator.after(plan.seed_of(0), 1)
+  }
+}
+
 // A plan is crowded just when several jobs, or one that kept jobs are in the way of, ask for more
 // than the safe draws of `--draws 1`, and then that's the number that it advises.
 pub proof fn crowding_is_exact(room: Room, jobs: Int, draws: Integer) {
@@ -84,6 +183,23 @@ pub proof fn advice_avoids_crowding(room: Room, jobs: Int, draws: Integer) {
   require jobs >= 1, draws.value() >= 1
   claim if plan(room, jobs, draws)?.draws_to_avoid_crowding() is some(fewer) {
     plan(room, jobs, fewer) is some(advised) and advised.draws_to_avoid_crowding() is none
+  }
+}
+
+// It leaves room for as many spares, too.
+pub proof fn advice_keeps_spares(room: Room, jobs: Int, draws: Integer) {
+  require jobs >= 1, draws.value() >= 1
+  claim if plan(room, jobs, draws) is some(asked)
+      and asked.draws_to_avoid_crowding() is some(fewer) {
+    plan(room, jobs, fewer) is some(advised)
+      and advised.spares_that_fit() >= asked.spares_that_fit()
+  }
+
+  if plan(room, jobs, draws) is some(asked)
+      and asked.draws_to_avoid_crowding() is some(fewer)
+      and plan(room, jobs, fewer) is some(advised) {
+    prove advised.blocks == asked.blocks and advised.spacing.value() <= asked.spacing.value()
+    shorter_leaves_more(asked, advised)
   }
 }
 
@@ -127,6 +243,7 @@ fn lay_out(room: Room, jobs: Int, widest: Integer) -> List<Block> {
       and fill_runs(blocks, runs, widest.value())
     invariant first_job
       == min(jobs, runs[..done].sum(filled => filled.length.value().floor_div(widest.value())))
+    invariant every block in blocks { block.first_job < jobs }
 
     if first_job == jobs { break }
     held = whole.quotient(run.length, widest)
@@ -210,27 +327,37 @@ fn Plan.stride(self, block: Block) -> Generator {
 // Spares carry on the last block, so they have what it leaves of its run, or of the whole cycle.
 // One more would draw a value of a kept job, or of the first job.
 pub fn Plan.most_spares(self) -> Integer {
+  claim result.value() == @spares_that_fit() and result.value() >= 0
+
   last = @blocks.size - 1
   length = if @room.runs is some(runs) { runs[last].length } else { @room.cycle.period }
   whole.quotient(length, @spacing).sub_int(@jobs - @blocks[last].first_job)
 }
 
 pub fn Plan.has_room_for(self, spares: Int) -> Bool {
+  claim result == (spares <= @spares_that_fit())
+
   not whole.is_less(@most_spares(), whole.of(spares))
 }
 
 // Returns the seeds of the spares in `first..end`, which are numbered from 0.
 pub fn Plan.spare_seeds(self, first: Int, end: Int) -> List<Integer> {
   require 0 <= first <= end, @has_room_for(end)
+  claim result.size == end - first
+  claim every index, seed in result { seed.value() == @spare_of(first + index) }
 
   (cycle, block) = (@room.cycle, @blocks[@blocks.size - 1])
   stride = @stride(block)
 
   // This starts from the seed before the first one, which may be the last job's.
   offset = whole.of(block.offset(@jobs - 1)).add_int(if block.goes_back { -first } else { first })
+  proof spare_is_in_room(self, first - 1)
   var seed = cycle.generator.jump(cycle.seed, block.edge.add(@spacing.mul(offset)))
   var seeds = List<Integer>()
-  for _ in first..end {
+  for spare in first..end {
+    invariant seeds.size == spare - first and seed.value() == @spare_of(spare - 1)
+
+    proof next_spare(self, spare)
     seed = stride.next(seed)
     seeds.push(seed)
   }

@@ -36,13 +36,15 @@ spec fn fill_runs(blocks: [Block], runs: [Run], spacing: Int) -> Bool {
 }
 
 spec fn is_layout(room: Room, jobs: Int, spacing: Int, blocks: [Block]) -> Bool {
-  are_in_order(blocks, jobs) and match room.runs {
-    some(runs) => fill_runs(blocks, runs, spacing)
-    none => blocks.size == 1
-      and blocks[0].edge.value() == room.cycle.lead_in
-      and not blocks[0].goes_back
-      and jobs * spacing <= room.cycle.period.value()
-  }
+  are_in_order(blocks, jobs)
+    and every block in blocks { block.first_job < jobs }
+    and match room.runs {
+      some(runs) => fill_runs(blocks, runs, spacing)
+      none => blocks.size == 1
+        and blocks[0].edge.value() == room.cycle.lead_in
+        and not blocks[0].goes_back
+        and jobs * spacing <= room.cycle.period.value()
+    }
 }
 
 proof fn seed_in_block(plan: Plan, index: Int, job: Int) {
@@ -116,4 +118,101 @@ proof fn stretches_are_apart(plan: Plan, job: Int, other: Int) {
     seed_in_block(plan, index, job)
     seed_in_block(plan, other_index, other)
   }
+}
+
+// Spares are placed as if they were further jobs of the last block. So spare -1 is the last job.
+spec fn steps_to_spare(plan: Plan, spare: Int) -> Int {
+  block = plan.blocks.last() else return 0
+  block.steps_to(plan.jobs + spare, plan.spacing.value())
+}
+
+// With no kept job in the way, the whole cycle is that run.
+spec fn last_run_length(room: Room, blocks: [Block]) -> Int {
+  runs = room.runs else return room.cycle.period.value()
+  run = runs.get(blocks.size - 1) else return 0
+  run.length.value()
+}
+
+proof fn shorter_leaves_more(longer: Plan, shorter: Plan) {
+  require shorter.room == longer.room, shorter.jobs == longer.jobs, shorter.blocks == longer.blocks
+  require shorter.spacing.value() <= longer.spacing.value()
+  claim shorter.spares_that_fit() >= longer.spares_that_fit()
+
+  length = last_run_length(longer.room, longer.blocks)
+  prove length >= 0
+  prove length.floor_div(shorter.spacing.value()) >= length.floor_div(longer.spacing.value())
+}
+
+proof fn spare_is_in_room(plan: Plan, spare: Int) {
+  spec steps = steps_to_spare(plan, spare)
+  spec cycle = plan.room.cycle
+  spec last = plan.blocks.size - 1
+
+  require -1 <= spare < plan.spares_that_fit()
+
+  claim steps >= cycle.lead_in
+  claim match plan.room.runs {
+    none => steps + plan.spacing.value() <= cycle.lead_in + cycle.period.value()
+    some(runs) => 0 <= last < runs.size
+      and runs[last].before() <= steps <= runs[last].last.value() - plan.spacing.value()
+  }
+}
+
+proof fn next_spare(plan: Plan, spare: Int) {
+  spec cycle = plan.room.cycle
+  spec stride = plan.spacing.value() * if plan.room.runs is none { 1 } else { -1 }
+
+  require 0 <= spare < plan.spares_that_fit()
+
+  claim cycle.generator.holds(plan.spare_of(spare - 1))
+  claim cycle.generator.after(plan.spare_of(spare - 1), stride.floor_mod(cycle.period.value()))
+    == plan.spare_of(spare)
+
+  period = cycle.period.value()
+  steps = steps_to_spare(plan, spare - 1)
+  spare_is_in_room(plan, spare - 1)
+  spare_is_in_room(plan, spare)
+  prove steps_to_spare(plan, spare) == steps + stride
+  cycle.generator.steps_add(cycle.seed.value(), steps, stride.floor_mod(period))
+  whole.division_is_unique(stride - stride.floor_mod(period), period, stride.floor_div(period), 0)
+  cycle.draws_match(steps + stride.floor_mod(period), steps + stride)
+}
+
+proof fn spare_draw_is_free(plan: Plan, spare: Int, draw: Int) {
+  spec cycle = plan.room.cycle
+  spec steps = steps_to_spare(plan, spare)
+
+  require 0 <= spare < plan.spares_that_fit(), 1 <= draw <= plan.spacing.value()
+
+  claim steps >= cycle.lead_in
+    and cycle.generator.after(plan.spare_of(spare), draw) == cycle.draw(steps + draw)
+  claim not room.is_taken(cycle, plan.room.kept, steps + draw)
+
+  spare_is_in_room(plan, spare)
+  cycle.generator.steps_add(cycle.seed.value(), steps, draw)
+}
+
+proof fn spare_is_apart(plan: Plan, spare: Int, job: Int) {
+  spec gap = (steps_to_spare(plan, spare) - steps_to(plan, job)).abs()
+
+  require 0 <= spare < plan.spares_that_fit(), 0 <= job < plan.jobs
+
+  claim plan.spacing.value() <= gap <= plan.room.cycle.period.value() - plan.spacing.value()
+
+  spare_is_in_room(plan, spare)
+  if plan.blocks.find_where(block => block.first_job <= job < block.end_job) is some(index) {
+    seed_in_block(plan, index, job)
+  }
+}
+
+proof fn spares_are_apart(plan: Plan, spare: Int, other: Int) {
+  spec gap = (steps_to_spare(plan, spare) - steps_to_spare(plan, other)).abs()
+
+  require 0 <= spare < plan.spares_that_fit(), 0 <= other < plan.spares_that_fit()
+
+  claim gap + plan.spacing.value() <= plan.room.cycle.period.value()
+  claim spare == other or gap >= plan.spacing.value()
+
+  spare_is_in_room(plan, spare)
+  spare_is_in_room(plan, other)
 }
