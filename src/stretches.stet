@@ -78,7 +78,6 @@ pub proof fn spares_carry_on(plan: Plan, spare: Int) {
   }
 
   cycle = plan.room.cycle
-  spare_is_in_room(plan, spare - 1)
   spare_is_in_room(plan, spare)
   seed_in_block(plan, plan.blocks.size - 1, plan.jobs - 1)
   cycle.generator.steps_add(
@@ -143,15 +142,12 @@ pub proof fn one_more_spare_overlaps(plan: Plan) {
   }
 
   if plan.room.runs is some(runs) {
-    draw = runs[plan.blocks.size - 1].before() - steps
-    prove 1 <= draw <= plan.spacing.value() and room.is_taken(cycle, plan.room.kept, steps + draw)
+    // The stretch reaches back to the kept value that comes just before the run.
+    prove 1 <= runs[plan.blocks.size - 1].before() - steps <= plan.spacing.value()
   } else {
+    // The stretch goes on into the second lap.
     draw = cycle.lead_in + cycle.period.value() + 1 - steps
-    seed_in_block(plan, 0, 0)
-    stretch_is_in_room(plan, 0, 1)
     cycle.draws_match(cycle.lead_in + 1, steps + draw)
-    prove 1 <= draw <= plan.spacing.value()
-      and cycle.draw(steps + draw) == cycle.generator.after(plan.seed_of(0), 1)
   }
 }
 
@@ -198,7 +194,6 @@ pub proof fn advice_keeps_spares(room: Room, jobs: Int, draws: Integer) {
   if plan(room, jobs, draws) is some(asked)
       and asked.draws_to_avoid_crowding() is some(fewer)
       and plan(room, jobs, fewer) is some(advised) {
-    prove advised.blocks == asked.blocks and advised.spacing.value() <= asked.spacing.value()
     shorter_leaves_more(asked, advised)
   }
 }
@@ -243,7 +238,6 @@ fn lay_out(room: Room, jobs: Int, widest: Integer) -> List<Block> {
       and fill_runs(blocks, runs, widest.value())
     invariant first_job
       == min(jobs, runs[..done].sum(filled => filled.length.value().floor_div(widest.value())))
-    invariant every block in blocks { block.first_job < jobs }
 
     if first_job == jobs { break }
     held = whole.quotient(run.length, widest)

@@ -139,7 +139,6 @@ proof fn shorter_leaves_more(longer: Plan, shorter: Plan) {
   claim shorter.spares_that_fit() >= longer.spares_that_fit()
 
   length = last_run_length(longer.room, longer.blocks)
-  prove length >= 0
   prove length.floor_div(shorter.spacing.value()) >= length.floor_div(longer.spacing.value())
 }
 
@@ -170,7 +169,6 @@ proof fn next_spare(plan: Plan, spare: Int) {
 
   period = cycle.period.value()
   steps = steps_to_spare(plan, spare - 1)
-  spare_is_in_room(plan, spare - 1)
   spare_is_in_room(plan, spare)
   prove steps_to_spare(plan, spare) == steps + stride
   cycle.generator.steps_add(cycle.seed.value(), steps, stride.floor_mod(period))
@@ -189,7 +187,6 @@ proof fn spare_draw_is_free(plan: Plan, spare: Int, draw: Int) {
   claim not room.is_taken(cycle, plan.room.kept, steps + draw)
 
   spare_is_in_room(plan, spare)
-  cycle.generator.steps_add(cycle.seed.value(), steps, draw)
 }
 
 proof fn spare_is_apart(plan: Plan, spare: Int, job: Int) {
@@ -214,5 +211,4 @@ proof fn spares_are_apart(plan: Plan, spare: Int, other: Int) {
   claim spare == other or gap >= plan.spacing.value()
 
   spare_is_in_room(plan, spare)
-  spare_is_in_room(plan, other)
 }
