@@ -95,6 +95,30 @@ the jobs' values may differ only in their top bits. The plan says how many draws
 
 A refusal names the most that `--draws` can be, and if that would be crowded, this number too.
 
+## File some spare seeds with the plan
+`--spare N` lists N more seeds below the plan, and changes nothing above them. Use a spare just as
+you would a job's seed, with the same safe draws.
+
+    $ out/lcg-audit space -a 65539 -m 2^31 --jobs 4 --draws 10^6 --spare 2
+    ...
+      4  843041547
+
+    spare  seed
+        1  433688081
+        2  369751043
+
+Each spare is the safe draws on from the seed before it, or back if kept jobs are in the way. N may
+be 0, and has to be below 2^63.
+
+Spares have only the room that the jobs leave. If one would come round to job 1's values, or back to
+a kept job's, the request is refused:
+
+    lcg-audit: refused: spare 3 would draw the same values as job 1. The most that --spare can be is 2
+
+With no kept jobs, there's room for about six spares to every ten jobs, so usually none for a single
+job. A CROWDED plan has less. Around kept jobs, spares stay in the last job's run of free values. If
+you need more, raise `--jobs` before you file the plan, and keep the extra seeds in reserve.
+
 ## Reseed just the jobs that overlap
 First find them:
 
@@ -172,14 +196,18 @@ These are proved for numbers of any size:
 - A job goes unchecked, or can't be kept, exactly when its period has a prime factor above 10^13.
 - Jobs that start from the suggested seeds never draw a value twice, or one that a kept job draws,
   within the safe number of draws, which is at least the number asked for.
-- The cycle is that of `--seed`, or with no seed, the longest one. If no kept job draws from it, a
-  request is too large exactly when jobs times draws is more than its period. Otherwise it's too
-  large exactly when its stretches don't fit the free runs, which are whole and have each free value
+- The cycle is that of `--seed`, or with no seed, the longest one. If no kept job draws from it, the
+  jobs are refused exactly when jobs times draws is more than its period. Otherwise they're refused
+  exactly when their stretches don't fit the free runs, which are whole and have each free value
   once. (2^63 jobs or more count as bad input.)
+- Asking for spares never changes a job's seed or its safe draws. Each spare is the safe draws on
+  from the seed before it, or back if a kept job draws from the cycle.
+- Within the safe draws, a spare never draws a value twice, or one that a job, a kept job or another
+  spare draws. Spares are refused only if one of them would.
 - A plan is crowded exactly when two or more jobs, or one that kept jobs are in the way of, ask for
   more than the safe draws of `--draws 1`, which is the number that it then advises. Asking for that
-  number is granted, and isn't crowded. Such jobs get the seeds that `--draws 1` would get, unless
-  they're crowded.
+  number is granted, isn't crowded, and leaves room for as many spares. Such jobs get the seeds that
+  `--draws 1` would get, unless they're crowded.
 - No two jobs in a report have the same name.
 - The exit code isn't 0 if writing the answer failed.
 
@@ -196,8 +224,9 @@ into words. These are only tested:
 - splitting a job into its name, seed and count, and refusing one that lacks a count that it needs
 - when the OVERLAPS section is shown, and the number that's printed as free of kept jobs
 - the order in which free runs are filled, and how many new jobs each takes
-- printing the CROWDED line for a crowded plan, and the draws that a refusal names
-- printing each finding under the right job, and each suggested seed once, and the other exit codes
+- printing the CROWDED line for a crowded plan, and the draws and spares that a refusal names
+- printing each finding under the right job, and each job's and spare's seed once, and the other
+  exit codes
 - that the searches succeed, and quickly
 - the shortest cycle, and which low digits are listed
 - that a relation is the shortest, its planes, gap and merit, and the wider gaps after a lead-in
