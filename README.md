@@ -177,38 +177,52 @@ near 10^13, two jobs take under a second, and 10,000 take half a minute. A repor
 of every lead-in, which is about 6 MB a job for 2^4096 with an even multiplier.
 
 ## What's proved, and what's only tested
-These are proved for numbers of any size:
-- The generator that's audited has the constants that were read, each in its own place.
+The proofs hold for numbers of any size. They start from the numbers and jobs as they were read, and
+stop at the findings, before those are put into words. So reading the command line and printing the
+answer are only tested. It's also only tested that every job you list, kept or not, reaches the
+proved code with its own seed and count.
+
+Proved for a report:
 - The modulus's factors are primes, and multiply to it. Each is listed once, with its true exponent.
-- Each job gets the cycle of its own seed, which counts as its remainder by the modulus. A value of
-  the lead-in never comes back, and any other comes back after each whole period and at no other
-  time. So the period is the smallest true one.
+- Each job gets the cycle of its own seed, which counts as its remainder by the modulus.
+- The period is the smallest true one. A value of the lead-in never comes back, and any other comes
+  back after each whole period and at no other time.
 - The number of draws that a job gets before it repeats is exact.
 - No seed has a longer period than the longest cycle's.
-- For the low digits that are listed, the lead-in and the period are exactly those of that many last
-  digits, in that base, of the seed's real outputs. That period is shorter than the whole value's.
+- The low digits that are listed have exactly the lead-in and the period that are given, and repeat
+  sooner than the whole value.
 - A seed gets one relation for each number of outputs from 2 to 8. Each holds at every place in the
-  seed's sequence, including the lead-in, and has a coefficient that isn't a multiple of the
-  modulus.
-- A job's safe draws are exact: none of them is repeated or drawn by another job, and the next one
-  is. A job with no overlap shares no value with any other, even one that isn't checked. An overlap
-  is the job's first, and names the earliest other job and its first draw of that value.
-- A job goes unchecked, or can't be kept, exactly when its period has a prime factor above 10^13.
-- Jobs that start from the suggested seeds never draw a value twice, or one that a kept job draws,
-  within the safe number of draws, which is at least the number asked for.
-- The cycle is that of `--seed`, or with no seed, the longest one. If no kept job draws from it, the
-  jobs are refused exactly when jobs times draws is more than its period. Otherwise they're refused
-  exactly when their stretches don't fit the free runs, which are whole and have each free value
-  once. (2^63 jobs or more count as bad input.)
-- Asking for spares never changes a job's seed or its safe draws. Each spare is the safe draws on
-  from the seed before it, or back if a kept job draws from the cycle.
-- Within the safe draws, a spare never draws a value twice, or one that a job, a kept job or another
-  spare draws. Spares are refused only if one of them would.
-- A plan is crowded exactly when two or more jobs, or one that kept jobs are in the way of, ask for
-  more than the safe draws of `--draws 1`, which is the number that it then advises. Asking for that
-  number is granted, isn't crowded, and leaves room for as many spares. Such jobs get the seeds that
-  `--draws 1` would get, unless they're crowded.
-- No two jobs in a report have the same name.
+  seed's sequence, including the lead-in, and isn't one that any outputs at all would fit.
+- A job's safe draws are exact. None of them is a repeat, or a value that another job draws within
+  its count, and the next one is.
+- A checked job with no OVERLAP shares no value with any other, checked or not, as long as each
+  keeps to its count.
+- An OVERLAP gives the job's first shared draw, the earliest-listed other job that draws that value,
+  and that job's first draw of it.
+- No two jobs have exactly the same name. Names may still look alike, as with a space at the end.
+
+Proved for a plan:
+- It shares out the cycle of `--seed`, or with no seed, the longest one.
+- Its safe draws are at least the draws that you asked for.
+- Within the safe draws, no new job or spare repeats a value, or draws one that another does. Nor
+  does it draw one that a kept job draws within its count.
+- The jobs are refused for lack of room exactly when they don't fit. If no kept job draws from the
+  cycle, they fit if jobs times draws is at most its period. Otherwise each needs an unbroken
+  stretch of free values.
+- Asking for spares never changes a job's seed or its safe draws.
+- Each spare is the safe draws on from the seed before it, or back if a kept job draws from the
+  cycle. Spares are refused only if one that's placed in that way would overlap.
+- A plan is CROWDED exactly when `--draws` is more than the safe draws that `--draws 1` would get. A
+  single job never is, unless kept jobs are in the way.
+- Asking for the draws that a CROWDED line advises is granted, isn't crowded, and leaves room for at
+  least as many spares.
+- A plan for several jobs, or with kept jobs in the way, has the seeds that `--draws 1` would get,
+  unless it's CROWDED. That doesn't prove that its jobs are out of step. If the kept jobs' values
+  differ only in their top bit, the new jobs' may too, with no warning.
+
+Proved for both:
+- The generator has the multiplier, the increment and the modulus that were read, each in its place.
+- A job is NOT CHECKED, or can't be kept, exactly when its period has a prime factor above 10^13.
 - The exit code isn't 0 if writing the answer failed.
 
 Primes, periods, relations, the spacing, the seed with the longest cycle and the steps between two
@@ -216,21 +230,20 @@ seeds are found by unproved code, and checked on every call. It's those checks t
 faulty search could crash or never end, but not break the rules above. That an overlap never names
 the job itself is checked on every call too.
 
-The proofs start from the numbers as they were read, and stop at the findings, before those are put
-into words. These are only tested:
-- reading the command line, what number a text such as `2^31-1` stands for, and that a leading zero
-  is refused
-- what each job's name is, and that jobs with different names are accepted
-- splitting a job into its name, seed and count, and refusing one that lacks a count that it needs
-- when the OVERLAPS section is shown, and the number that's printed as free of kept jobs
-- the order in which free runs are filled, and how many new jobs each takes
-- printing the CROWDED line for a crowded plan, and the draws and spares that a refusal names
-- printing each finding under the right job, and each job's and spare's seed once, and the other
-  exit codes
-- that the searches succeed, and quickly
+These are only tested:
+- what number a text such as `2^31-1` stands for, and which input is refused as bad, such as a
+  leading zero, 2^63 jobs or a missing count
+- splitting each job into its name, seed and count, and that jobs with different names are accepted
+- printing each finding under the right job, and each job's and spare's seed once
+- when SHORT, REPEATS, STUCK, POOR and the OVERLAPS section are shown, and that a crowded plan's
+  CROWDED line is printed
+- the number that's printed as free of kept jobs, the draws and spares that a refusal names, and the
+  other exit codes
+- how the spacing is chosen, the order in which free runs are filled, and how many new jobs each
+  takes
 - the shortest cycle, and which low digits are listed
 - that a relation is the shortest, its planes, gap and merit, and the wider gaps after a lead-in
-- when SHORT, REPEATS, STUCK and POOR are shown, and how the spacing is chosen
+- that the searches succeed, and quickly
 
 For small generators, the scripts in test/ check what the built program prints by running through
 the sequences. Large ones are tested against published figures.
