@@ -1,11 +1,7 @@
 # Notes
 
 ## Open questions about the spec
-- Is a refusal what you want when the spares don't fit? The ticket allows any `--spare` below 2^63,
-  but spares that carry on far enough come round to job 1, or back to a kept job, which breaks rule
-  4. In the ticket's own example, a third spare's draw 39,164,211 would be job 1's first. So such a
-  request is refused, with the most that `--spare` can be. That's so even if another free run has
-  room, since the ticket says where each spare goes.
+None.
 
 ## Rules that must always hold
 1. The period that I'm given is the smallest true one, and the lead-in is counted separately. The
@@ -65,5 +61,6 @@
 - Around kept jobs, the greatest length for which the free runs hold a stretch for each new job
   takes the place of an equal share. The longest run is filled first, and of equal runs, the one
   whose last value is smaller. Each is filled from its end, so the slack follows a kept job.
+- Spares that don't fit where they go are refused, even if another free run has room.
 - Jobs that don't fit are refused for that, whatever `--spare` is. If the draws that the refusal
   names would leave too little room for the spares, it also says how many each would allow.
