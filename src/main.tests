@@ -185,6 +185,28 @@ test "names that differ at all are allowed, even with equal seeds" with scenario
   })
 }
 
+fn bad_name(name: Str) -> CommandResult {
+  bad_input(
+    "the job name \"{name}\" can't hold '=', ':' or ',', or begin or end with a space. "
+      + "Give one job to an argument"
+  )
+}
+
+test "jobs that are joined in one argument are refused" with scenarios {
+  request = "space -a 65539 -m 2^31 -j 2 -n 10^7"
+  with_tool(() => {
+    expect run_command("{request} pay=1:10^7,odd=5:10^7") == bad_name("pay=1:10^7,odd")
+    expect run_command("{request} '1:10^7 odd=5:10^7'") == bad_name("1:10^7 odd")
+  })
+}
+
+test "a name can't pass for another, or for two" with scenarios {
+  name = each("pay ", " pay", "a, b")
+  with_tool(() => {
+    expect run_command("report -a 65539 -m 2^31 -n 10 pay=3 '{name}=3'") == bad_name(name)
+  })
+}
+
 test "short cycles are flagged" with scenarios {
   with_tool(() => {
     expect section("CYCLES", "-a 65539 -m 2^31 payroll=1 billing=1024 0 --draws 10^6") == """
