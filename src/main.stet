@@ -126,6 +126,10 @@ spec fn is_count_of(count: Int, typed: Str) -> Bool {
 
 // Reads SEED or JOB=SEED, with or without :DRAWS. A job that has no name goes by its position.
 fn read_job(position: Int, text: Str) -> report.Job {
+  // A list of kept jobs is never read as one, however they're joined. Each has a colon before its
+  // count.
+  claim if succeeds { text.bytes.count(byte => byte == ':') <= 1 }
+
   (before, after) = text.cut_last('=')
   name = if after is none or before.is_blank() {
     "job {position}"

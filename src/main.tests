@@ -200,6 +200,28 @@ test "jobs that are joined in one argument are refused" with scenarios {
   })
 }
 
+data TypedJob { name: Int, seed: u8, draws: Small } where 0 <= name <= 4
+
+fn TypedJob.text(self) -> Text {
+  names = ["", "=", " =", "pay=", "night pay="]
+  "{names[@name]}{@seed}:{@draws}"
+}
+
+type TypedJobs = List<TypedJob> where 2 <= it.size <= 4
+
+test "jobs that are read one by one are refused as a list, however it's joined" (jobs: TypedJobs)
+    with scenarios {
+  command = each("report -a 5 -c 1 -m 2^10", "space -a 5 -c 1 -m 2^10 -j 1 -n 1")
+  typed = jobs.map(job => job.text())
+  with_tool(() => {
+    for job in typed { expect run_command("{command} '{job}'").exit_code == 0 }
+    for joint in ["", " ", ",", ", ", ";", "\t", "\n", "+", " and "] {
+      outcome = run_command("{command} '{typed.join(joint)}'")
+      expect outcome.exit_code == 2 and outcome.stdout == ""
+    }
+  })
+}
+
 test "a name can't pass for another, or for two" with scenarios {
   name = each("pay ", " pay", "a, b")
   with_tool(() => {
