@@ -21,6 +21,7 @@ None.
 9. A job's safe draws in a report are exact, and a checked job with no OVERLAP shares no value with
    any other.
 10. Asking for spares never changes a job's seed or its safe draws.
+11. An argument that lists several kept jobs is never read as one.
 
 ## Other rules that a user would notice
 - The outputs are the generator's whole values. A job that scales them or drops their low bits has
@@ -39,8 +40,8 @@ None.
   limit stops a slip such as 2^3100000000000 from using up the memory.
 - `--jobs` has to be below 2^63, since no longer list of seeds could be printed.
 - An option that's given twice takes its last value.
-- Two jobs whose names would be shown alike are bad input. That counts a name such as "job 2" that a
-  job gets from its position, and all control characters are shown alike. Case and spaces matter.
+- Two jobs with the same name are bad input. That counts a name such as "job 2" that a job gets from
+  its position, and all control characters count as the same. Case and inner spaces matter.
 - If the modulus is a power of two from 8 up, the multiplier is odd and the increment's remainder is
   0, every seed's merit is measured against a quarter of the modulus, and then rounded down.
 - Relations belong to a seed, so a seed may do worse than a table that's for all seeds.
@@ -53,7 +54,8 @@ None.
 - A plan for two or more jobs, or one that kept jobs are in the way of, is CROWDED if `--draws` is
   more than the safe draws that `--draws 1` would get. It's still granted. A refusal gives that
   number too, if the most that it names would be crowded.
-- A job's name ends at its last `=`, so it may hold a colon, as in `night:2=5:1000`.
+- The space that a name can't begin or end with is the ordinary one. A tab there is shown as any
+  control character is, and a no-break space is just a part of the name.
 - A job that only repeats its own values has no OVERLAP. REPEATS says that.
 - A kept job that can't be checked is refused even if it's on another cycle. The chosen cycle itself
   may have any period, so long as no kept job has that one.

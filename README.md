@@ -43,7 +43,12 @@ A number may be written as `65539`, `0x5DEECE66D`, `0o13` (octal) or `2^31-1`. A
 decimal. A leading zero, as in `013`, is bad input, since it could be octal or padding. Each term
 can be as large as 5,000 decimal digits, however it's written.
 
-Two jobs can't have the same name, and one with no name is called `job 2` if it comes second.
+Give one job to an argument. Its name ends at the last `=`, and is bad input if it holds `=`, `:` or
+`,`, or begins or ends with a space. Inner spaces are fine, so `"1 odd=5"` is one job, called
+`1 odd`. One with a blank name, or none, is called `job 2` if it comes second. Two jobs can't have
+the same name. But names are compared exactly, so two that look alike may still differ, as two
+spellings of `é` do.
+
 `SEED:DRAWS` or `JOB=SEED:DRAWS` gives a job its own count, which overrides `--draws`. If one job
 has a count, they all need one.
 
@@ -178,9 +183,9 @@ of every lead-in, which is about 6 MB a job for 2^4096 with an even multiplier.
 
 ## What's proved, and what's only tested
 The proofs hold for numbers of any size. They start from the numbers and jobs as they were read, and
-stop at the findings, before those are put into words. So reading the command line and printing the
-answer are only tested. It's also only tested that every job you list, kept or not, reaches the
-proved code with its own seed and count.
+stop at the findings, before those are put into words. So printing the answer is only tested, and
+so is reading the command line, except as listed here. It's also only tested that every job you
+list, kept or not, reaches the proved code with its own seed and count.
 
 Proved for a report:
 - The modulus's factors are primes, and multiply to it. Each is listed once, with its true exponent.
@@ -199,7 +204,7 @@ Proved for a report:
   keeps to its count.
 - An OVERLAP gives the job's first shared draw, the earliest-listed other job that draws that value,
   and that job's first draw of it.
-- No two jobs have exactly the same name. Names may still look alike, as with a space at the end.
+- No two jobs have exactly the same name. Names may still look alike, as two spellings of `é` do.
 
 Proved for a plan:
 - It shares out the cycle of `--seed`, or with no seed, the longest one.
@@ -221,6 +226,8 @@ Proved for a plan:
   differ only in their top bit, the new jobs' may too, with no warning.
 
 Proved for both:
+- An argument that's read as a job has at most one colon. So a list of jobs that have their own
+  counts, as kept jobs must, is never read as one.
 - The generator has the multiplier, the increment and the modulus that were read, each in its place.
 - A job is NOT CHECKED, or can't be kept, exactly when its period has a prime factor above 10^13.
 - The exit code isn't 0 if writing the answer failed.
@@ -233,7 +240,7 @@ the job itself is checked on every call too.
 These are only tested:
 - what number a text such as `2^31-1` stands for, and which input is refused as bad, such as a
   leading zero, 2^63 jobs or a missing count
-- splitting each job into its name, seed and count, and that jobs with different names are accepted
+- splitting each job into its name, seed and count, and which names are accepted
 - printing each finding under the right job, and each job's and spare's seed once
 - when SHORT, REPEATS, STUCK, POOR and the OVERLAPS section are shown, and that a crowded plan's
   CROWDED line is printed

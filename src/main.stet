@@ -124,6 +124,20 @@ spec fn is_count_of(count: Int, typed: Str) -> Bool {
   value_of(typed) is some(number) and number.value() == count
 }
 
+// Refuses a name that could be a list of jobs, or that could pass for another by its spaces.
+fn read_name(typed: Str) -> Text {
+  name = printf.replace_control_chars(typed)
+  has_separator = typed.has('=') or typed.has(':') or typed.has(',')
+  if has_separator or typed.starts_with(" ") or typed.ends_with(" ") {
+    fail Failure.bad_input(
+      "the job name \"{name}\" can't hold '=', ':' or ',', or begin or end with a space. "
+        + "Give one job to an argument"
+    )
+  }
+
+  name
+}
+
 // Reads SEED or JOB=SEED, with or without :DRAWS. A job that has no name goes by its position.
 fn read_job(position: Int, text: Str) -> report.Job {
   // A list of kept jobs is never read as one, however they're joined. Each has a colon before its
@@ -131,12 +145,7 @@ fn read_job(position: Int, text: Str) -> report.Job {
   claim if succeeds { text.bytes.count(byte => byte == ':') <= 1 }
 
   (before, after) = text.cut_last('=')
-  name = if after is none or before.is_blank() {
-    "job {position}"
-  } else {
-    printf.replace_control_chars(before)
-  }
-
+  name = if after is none or before.is_blank() { "job {position}" } else { read_name(before) }
   (typed_seed, typed_draws) = (after else before).cut(':')
   seed = read_seed("the seed of {name}", typed_seed)
   draws = if typed_draws is some(count) {
@@ -145,6 +154,11 @@ fn read_job(position: Int, text: Str) -> report.Job {
     none
   }
 
+  prove if before.is_blank() { not before.has(':') }
+  prove not typed_seed.has(':')
+  prove if typed_draws is some(count) { not count.has(':') }
+  prove if after is not none { not before.has(':') }
+  prove (after else before).bytes.count(byte => byte == ':') <= 1
   report.Job { name, seed, draws }
 }
 

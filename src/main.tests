@@ -180,8 +180,9 @@ test "two jobs that would be shown with one name are refused" with scenarios {
 
 test "names that differ at all are allowed, even with equal seeds" with scenarios {
   with_tool(() => {
-    expect section("WEAK", "-a 5 -m 8 pay=1 Pay=1 'pay =1' 'job 4=1' 1 =1")
-      .contains("For pay, Pay, pay , job 4, job 5, job 6:")
+    expect section("WEAK", "-a 5 -m 8 pay=1 Pay=1 'p ay=1' 'job 4=1' 1 =1")
+      .contains("For pay, Pay, p ay, job 4, job 5, job 6:")
+    expect section("WEAK", "-a 5 -m 8 \u{e9}=1 e\u{301}=1").contains("For \u{e9}, e\u{301}:")
   })
 }
 
@@ -226,6 +227,24 @@ test "a name can't pass for another, or for two" with scenarios {
   name = each("pay ", " pay", "a, b")
   with_tool(() => {
     expect run_command("report -a 65539 -m 2^31 -n 10 pay=3 '{name}=3'") == bad_name(name)
+  })
+}
+
+test "a name can't hold a separator, in either command" with scenarios {
+  command = each("report -a 5 -m 8", "space -a 5 -m 8 -j 1 -n 1")
+  with_tool(() => {
+    for name in ["night:2", "a=b", "a,b", "=", ":", ",", " : "] {
+      expect run_command("{command} '{name}=1:1'") == bad_name(name)
+    }
+
+    expect run_command("{command} '\u{1b},=1:1'") == bad_name("\u{fffd},")
+  })
+}
+
+test "a blank name goes by its position, and a name may have inner spaces" with scenarios {
+  with_tool(() => {
+    expect section("WEAK", "-a 5 -m 8 ' =1' ' \t =1' 'night  pay=1'")
+      .contains("For job 1, job 2, night  pay:")
   })
 }
 
@@ -290,12 +309,6 @@ test "if one job has a count, they all need one" with scenarios {
   with_tool(() => {
     expect run_command("report -a 16807 -m 2^31-1 {jobs}")
       == bad_input("bill needs a number of draws too. Write SEED:DRAWS, or give --draws")
-  })
-}
-
-test "a job's name may hold a colon" with scenarios {
-  with_tool(() => {
-    expect section("WEAK", "-a 5 -m 8 night:1=1 night:2=1:9 -n 1").contains("For night:1, night:2:")
   })
 }
 

@@ -10,8 +10,16 @@ pub type LeadingZero { digits: Text, is_exponent: Bool }
 
 // Reads a sum or a difference of terms, such as 65539, 0x5DEECE66D, 0o13 or 2^31-1.
 pub fn parse(text: Str) -> Integer {
+  claim if succeeds { not text.has(':') }
+
+  proof a_part_has(text, '+', ':')
   var total = Integer.from_int(0)
   for added in text.split('+') {
+    invariant if text.has(':') {
+      any later in _rest.remaining() { later.has(':') }
+    }
+
+    proof a_part_has(added, '-', ':')
     for position, part in added.split('-').list() {
       term = parse_term(part.trim())
       total = if position == 0 { total.add(term) } else { total.sub(term) }
@@ -21,7 +29,17 @@ pub fn parse(text: Str) -> Integer {
   total
 }
 
+// Splitting loses nothing but the separator.
+proof fn a_part_has(text: [u8], separator: u8, byte: u8) {
+  require byte != separator
+  claim if text.has(byte) {
+    any part in text.parts(separator) { part.has(byte) }
+  }
+}
+
 fn parse_term(text: Str) -> Integer {
+  claim if succeeds { not text.has(':') }
+
   (base, exponent) = text.cut('^')
   refuse_leading_zero(base, is_exponent: false)
   var term = parse_digits(base) else fail BadNumber.unreadable
@@ -54,6 +72,8 @@ pub fn LeadingZero.advice(self) -> Text {
 }
 
 fn parse_digits(text: Str) -> Nat? {
+  claim if result is not none { not text.has(':') }
+
   if text.lower_ascii().strip_prefix("0x") is some(digits) {
     return Nat.parse_radix(digits, 16, big.max_decimal_digits)
   }

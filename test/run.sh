@@ -56,6 +56,10 @@ expect_exit 0 timeout 60 "$PROGRAM" space -a 5 -c 1 -m 2^64 -j 200000 -n 1 --spa
 expect_exit 2 timeout 60 "$PROGRAM" report -a 5 -m 8 $(seq 50000) 'job 1=1'
 expect_text err '"job 1" is used twice'
 
+# The advice isn't lost behind a very long list.
+expect_exit 2 "$PROGRAM" space -a 5 -m 8 -j 1 -n 1 "$(seq -s , -f 'j%g=1:1' 10000)"
+expect_text err 'one job to an argument'
+
 # Output that's lost mustn't pass for an answer, whether the last write fails or an early one.
 # The last plan could never be printed in full, so it also has to stop at the failure.
 without_output() { timeout 60 "$PROGRAM" "$@" >&-; }
