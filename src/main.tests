@@ -673,6 +673,8 @@ test "new jobs fit around kept ones, which may overlap or be on other cycles" wi
       Free of kept jobs: 508,446,275
       Draws asked for each job: 10,000,000
       Draws that are safe for each job: 33,824,745
+      KEPT JOBS OVERLAP: draw 7,424,638 of pay is draw 1 of tax
+      KEPT JOBS OVERLAP: draw 1 of tax is draw 7,424,638 of pay
 
       job  seed
         1  833727139
@@ -687,6 +689,73 @@ test "new jobs fit around kept ones, which may overlap or be on other cycles" wi
       """
     kept = "pay=1:10^7 tax=19:10^7 ship=17:10^7 odd=5:10^9 9:10^6"
     expect run_command("space -a 65539 -c 0 -m 2^31 -j 9 -n 10^7 {kept}")
+      == CommandResult { stdout: expected + "\n" }
+  })
+}
+
+// A report pairs each of these with pay=1, so they're what's left once pay has moved.
+test "a plan says if its kept jobs overlap each other" with scenarios {
+  with_tool(() => {
+    expected = """
+      Generator: x -> (65539 x + 0) mod 2147483648
+      Cycle: 536,870,912, from seed 1
+      Free of kept jobs: 524,722,364
+      Draws asked for each job: 10,000,000
+      Draws that are safe for each job: 324,296,255
+      KEPT JOBS OVERLAP: draw 1 of tax is draw 2,148,549 of ship
+      KEPT JOBS OVERLAP: draw 2,148,549 of ship is draw 1 of tax
+
+      job  seed
+        1  363930473
+      """
+    expect run_command("space -a 65539 -m 2^31 -j 1 -n 10^7 tax=19:10^7 ship=35:10^7")
+      == CommandResult { stdout: expected + "\n" }
+  })
+}
+
+// Night pay stops one draw short of tax.
+test "kept jobs can overlap on another cycle, and only within their counts" with scenarios {
+  with_tool(() => {
+    expected = """
+      Generator: x -> (65539 x + 0) mod 2147483648
+      Cycle: 536,870,912, from seed 1
+      Free of kept jobs: 519,446,275
+      Draws asked for each job: 10,000,000
+      Draws that are safe for each job: 80,258,863
+      KEPT JOBS OVERLAP: draw 1 of odd is draw 1 of job 4
+      KEPT JOBS OVERLAP: draw 1 of job 4 is draw 1 of odd
+
+      job  seed
+        1  1009584835
+        2  822202505
+        3  714879579
+        4  1022421329
+
+      spare  seed
+          1  1406919347
+      """
+    kept = "'night pay=1:7424637' tax=19:10^7 odd=5:1000 5:10"
+    expect run_command("space -a 65539 -m 2^31 -j 4 -n 10^7 --spare 1 {kept}")
+      == CommandResult { stdout: expected + "\n" }
+  })
+}
+
+test "kept jobs can overlap in a lead-in, and that comes after CROWDED" with scenarios {
+  with_tool(() => {
+    expected = """
+      Generator: x -> (6 x + 1) mod 400
+      Cycle: 25, from seed 3
+      Free of kept jobs: 23
+      Draws asked for each job: 20
+      Draws that are safe for each job: 21
+      CROWDED: the jobs may draw related values in step. To avoid it, keep --draws to 14
+      KEPT JOBS OVERLAP: draw 1 of a is draw 1 of b
+      KEPT JOBS OVERLAP: draw 1 of b is draw 1 of a
+
+      job  seed
+        1  259
+      """
+    expect run_command("space -a 6 -c 1 -m 400 -s 3 -j 1 -n 20 a=0:1 b=200:1 c=2:5 d=4:3")
       == CommandResult { stdout: expected + "\n" }
   })
 }
