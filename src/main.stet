@@ -8,6 +8,7 @@ import ./cycles { Cycle, Factored, Usage }
 import ./extremes
 import ./generator { Generator }
 import ./numbers
+import ./overlaps
 import ./plan_report
 import ./report
 import ./room { Room }
@@ -263,6 +264,9 @@ fn run_space(generator: Generator, kept: [Text], options: Space) {
   claim before plan_report.write(plan, _, _) {
     stretches.plan(plan.room, plan.jobs, plan.draws) == plan
   }
+
+  // A plan that gives no warning has no kept jobs that share a value.
+  claim before plan_report.write(plan, _, _) { overlaps.are_apart(plan.room.kept) }
 
   // A request that fits is never refused. With no seed and no kept jobs, that's one that fits any
   // cycle at all.

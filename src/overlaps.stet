@@ -55,6 +55,13 @@ pub spec fn is_exact(jobs: [Usage], own: Int, finding: Finding) -> Bool {
   }
 }
 
+// No two of the jobs draw the same value within their counts.
+pub spec fn are_apart(jobs: [Usage]) -> Bool {
+  every own, job in jobs {
+    every draw in 1..=job.draws.value() { not is_shared(jobs, own, draw) }
+  }
+}
+
 // Gives each job's finding, or none if it can't be checked.
 pub fn find(factored: Factored, jobs: [Usage]) -> List<Finding?> {
   proved require every job in jobs { job.cycle.generator == factored.generator }

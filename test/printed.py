@@ -1,5 +1,6 @@
 #!/usr/bin/env python3
 """Checks what the built program prints, by running the generators that it describes."""
+import itertools
 import math
 import os
 import random
@@ -129,6 +130,22 @@ def free_runs(cycle, taken):
     return sorted(runs, key=lambda run: (-len(run), run[-1]))
 
 
+def kept_overlap_lines(generator, kept):
+    """Each job's first shared draw, with the earliest-listed other job that draws the value."""
+    drawn = [values(generator, start, count + 1)[1:] for start, count in kept]
+    lines = []
+    for own, own_values in enumerate(drawn):
+        shared = (
+            f"KEPT JOBS OVERLAP: draw {draw:,} of job {own + 1} "
+            f"is draw {theirs.index(value) + 1:,} of job {other + 1}"
+            for draw, value in enumerate(own_values, 1)
+            for other, theirs in enumerate(drawn)
+            if other != own and value in theirs
+        )
+        lines += itertools.islice(shared, 1)
+    return lines
+
+
 def check_kept(generator, seed, jobs, kept):
     lead_in, period = walk(generator, seed)
     cycle = values(generator, seed, lead_in + period)[lead_in:]
@@ -136,11 +153,14 @@ def check_kept(generator, seed, jobs, kept):
     free = f"Free of kept jobs: {len(set(cycle) - taken):,}"
     request = ["space", "-j", jobs, "-s", seed]
     operands = [f"{start}:{count}" for start, count in kept]
+    overlap_lines = kept_overlap_lines(generator, kept)
     if taken.isdisjoint(cycle):
         for asked in [max(period // jobs, 1), period // jobs + 1]:
             alone = audit(generator, *request, "-n", asked)
             around = audit(generator, *request, "-n", asked, *operands)
-            assert around.stdout == alone.stdout.replace("Draws asked", f"{free}\nDraws asked")
+            expected = alone.stdout.replace("Draws asked", f"{free}\nDraws asked")
+            expected = expected.replace("\n\n", "\n".join(["", *overlap_lines, "\n"]))
+            assert around.stdout == expected, around
             assert (around.returncode, around.stderr) == (alone.returncode, alone.stderr)
         return
 
@@ -164,6 +184,7 @@ def check_kept(generator, seed, jobs, kept):
             f"Draws asked for each job: {asked:,}",
             f"Draws that are safe for each job: {safe:,}",
             *([f"{warning} {roomy}"] if asked > roomy else []),
+            *overlap_lines,
             "",
             "job  seed",
             *[f"{job:3}  {start}" for job, start in enumerate(seeds[:jobs], 1)],
