@@ -22,6 +22,8 @@ None.
    any other.
 10. Asking for spares never changes a job's seed or its safe draws.
 11. An argument that lists several kept jobs is never read as one.
+12. In a plan with no KEPT JOBS OVERLAP line, no two jobs share a value within their counts, whether
+    kept or new.
 
 ## Other rules that a user would notice
 - The outputs are the generator's whole values. A job that scales them or drops their low bits has

@@ -138,8 +138,8 @@ First find them:
     bill   100,000,000  261,135,795
     ...
 
-It's enough to move one of each pair. Ask for two new seeds, and list the jobs that keep theirs,
-each with its own count:
+Start by moving one of each pair. Ask for two new seeds, and list the jobs that keep theirs, each
+with its own count:
 
     $ out/lcg-audit space -a 65539 -m 2^31 -j 2 -n 10^7 pay=1:10^7 ship=17:10^7 bill=3:10^8
     Generator: x -> (65539 x + 0) mod 2147483648
@@ -154,11 +154,24 @@ each with its own count:
 
 With `tax=1416770665` and `stock=870088275`, the report has no OVERLAP.
 
-`--jobs` and `--draws` are for the new jobs alone. Kept jobs may overlap each other, and `space`
-doesn't say if they do. It refuses to keep one whose period has a prime factor above 10^13.
+Moving one of each pair may not be enough, since a row names only its job's first overlap. A report
+on `pay=1 tax=19 ship=35` pairs pay with each of the others, but moving pay leaves this:
+
+    $ out/lcg-audit space -a 65539 -m 2^31 -j 1 -n 10^7 tax=19:10^7 ship=35:10^7
+    ...
+    KEPT JOBS OVERLAP: draw 1 of tax is draw 2,148,549 of ship
+    KEPT JOBS OVERLAP: draw 2,148,549 of ship is draw 1 of tax
+    ...
+
+There's a line for each kept job that would have an OVERLAP in a report of the kept jobs alone, on
+any cycle or in a lead-in. The plan is still granted. Take one of each such pair off the list, raise
+`--jobs` to match, and go on until no such line is left. Then use just the last plan's seeds.
+
+`--jobs` and `--draws` are for the new jobs alone. `space` refuses to keep a job whose period has a
+prime factor above 10^13.
 
 The cycle is chosen just as it is with no kept jobs, and no other is tried. If they draw nothing
-from it, the plan is the same too. Otherwise each new job's stretch has to fit in an unbroken run of
+from it, the seeds are the same too. Otherwise each new job's stretch has to fit in an unbroken run of
 free values, and even one new job can be CROWDED. If the request doesn't fit, the refusal says that
 kept jobs are in the way, and you may find room on another cycle with `--seed`.
 
@@ -178,8 +191,9 @@ takes a minute and a half, and 2^256-189 longer.
 
 Checking 10,000 jobs for overlaps, or fitting new ones around them, takes about three seconds on
 2^48 or 2^31-1, whatever their counts. It's slower if the period has a large prime factor. With one
-near 10^13, two jobs take under a second, and 10,000 take half a minute. A report holds every value
-of every lead-in, which is about 6 MB a job for 2^4096 with an even multiplier.
+near 10^13, two jobs take under a second, and 10,000 take half a minute, or a minute for a plan that
+keeps them, since it also checks them against each other. That check, in a report or a plan, holds
+every value of every lead-in, which is about 6 MB a job for 2^4096 with an even multiplier.
 
 ## What's proved, and what's only tested
 The proofs hold for numbers of any size. They start from the numbers and jobs as they were read, and
@@ -211,6 +225,10 @@ Proved for a plan:
 - Its safe draws are at least the draws that you asked for.
 - Within the safe draws, no new job or spare repeats a value, or draws one that another does. Nor
   does it draw one that a kept job draws within its count.
+- A kept job is found to overlap exactly when it shares a value with another kept job, within their
+  counts. What's found is its first shared draw, the earliest-listed other job that draws that
+  value, and that job's first draw of it. So if none is found, no two jobs share a value within
+  their counts, whether kept or new.
 - The jobs are refused for lack of room exactly when they don't fit. If no kept job draws from the
   cycle, they fit if jobs times draws is at most its period. Otherwise each needs an unbroken
   stretch of free values.
@@ -242,8 +260,8 @@ These are only tested:
   leading zero, 2^63 jobs or a missing count
 - splitting each job into its name, seed and count, and which names are accepted
 - printing each finding under the right job, and each job's and spare's seed once
-- when SHORT, REPEATS, STUCK, POOR and the OVERLAPS section are shown, and that a crowded plan's
-  CROWDED line is printed
+- when SHORT, REPEATS, STUCK, POOR and the OVERLAPS section are shown, and that a plan's CROWDED
+  and KEPT JOBS OVERLAP lines are printed, with the right names
 - the number that's printed as free of kept jobs, the draws and spares that a refusal names, and the
   other exit codes
 - how the spacing is chosen, the order in which free runs are filled, and how many new jobs each

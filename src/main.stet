@@ -9,6 +9,7 @@ import ./extremes
 import ./generator { Generator }
 import ./numbers
 import ./overlaps
+import ./places
 import ./plan_report
 import ./report
 import ./room { Room }
@@ -226,6 +227,10 @@ fn find_room(factored: Factored, cycle: Cycle, kept: [KeptJob]) -> Room {
       and every index, job in kept { is_usage_of(result.kept[index], factored.generator, job) }
   }
 
+  claim if succeeds {
+    every job in result.kept { places.is_within_limit(job.cycle) }
+  }
+
   claim if fails { fails :unchecked(_) }
 
   usages = kept.map(job => Usage { cycle: factored.cycle(job.seed), draws: job.draws })
@@ -254,19 +259,28 @@ spec fn is_requested(options: Space, cycle: Cycle, jobs: Int, draws: Integer) ->
 }
 
 fn run_space(generator: Generator, kept: [Text], options: Space) {
-  claim before plan_report.write(plan, spares, _) {
+  claim before plan_report.write(plan, spares, _, _, _) {
     plan.room.cycle.generator == generator
       and is_requested(options, plan.room.cycle, plan.jobs, plan.draws)
       and is_count_of(spares, options.spare)
   }
 
   // The plan is the one that the jobs alone would get, so spares change no seed or safe draws.
-  claim before plan_report.write(plan, _, _) {
+  claim before plan_report.write(plan, _, _, _, _) {
     stretches.plan(plan.room, plan.jobs, plan.draws) == plan
   }
 
   // A plan that gives no warning has no kept jobs that share a value.
-  claim before plan_report.write(plan, _, _) { overlaps.are_apart(plan.room.kept) }
+  claim before plan_report.write(plan, _, _, kept_overlaps, _) {
+    if every overlap in kept_overlaps { overlap is none } { overlaps.are_apart(plan.room.kept) }
+  }
+
+  // Each kept job's warning is the one that a report of the kept jobs would give.
+  claim before plan_report.write(plan, _, _, kept_overlaps, _) {
+    kept_overlaps.size == plan.room.kept.size and every own, overlap in kept_overlaps {
+      overlaps.is_first_overlap(plan.room.kept, own, overlap)
+    }
+  }
 
   // A request that fits is never refused. With no seed and no kept jobs, that's one that fits any
   // cycle at all.
@@ -301,7 +315,9 @@ fn run_space(generator: Generator, kept: [Text], options: Space) {
   plan = stretches.plan(room, jobs, draws)
     else fail Failure.refused(plan_report.refusal(room, jobs, draws, spares))
   if not plan.has_room_for(spares) { fail Failure.refused(plan_report.spare_refusal(plan)) }
-  print(add => plan_report.write(plan, spares, add))
+  kept_overlaps = overlaps.among(factored, room.kept)
+  kept_names = kept_jobs.map(job => job.name)
+  print(add => plan_report.write(plan, spares, kept_names, kept_overlaps, add))
 }
 
 fn print(write: fn(fn([u8]) fails io.Error) fails io.Error) {

@@ -83,6 +83,32 @@ pub fn find(factored: Factored, jobs: [Usage]) -> List<Finding?> {
   findings
 }
 
+// This is the first draw within the job's count that's shared, or none if there isn't one.
+pub spec fn is_first_overlap(jobs: [Usage], own: Int, overlap: Shared?) -> Bool {
+  if not (0 <= own < jobs.size) { return false }
+  count = jobs[own].draws.value()
+  match overlap {
+    none => every draw in 1..=count { not is_shared(jobs, own, draw) }
+    some(shared) => 1 <= shared.draw.value() <= count
+      and every draw in 1..shared.draw.value() { not is_shared(jobs, own, draw) }
+      and is_true(jobs, own, shared)
+  }
+}
+
+// Gives just each job's overlap, for jobs that can all be checked.
+pub fn among(factored: Factored, jobs: [Usage]) -> List<Shared?> {
+  proved require every job in jobs {
+    job.cycle.generator == factored.generator and places.is_within_limit(job.cycle)
+  }
+
+  claim result.size == jobs.size
+  claim every own, overlap in result { is_first_overlap(jobs, own, overlap) }
+
+  // One job has none to overlap, so it isn't worth locating.
+  if jobs.size == 1 { return [none] }
+  find(factored, jobs).map(found => (found else panic("each job can be checked")).overlap)
+}
+
 fn finding_for(jobs: [Usage], own: Int, first: Shared?) -> Finding {
   proved require is_first(jobs, own, first)
   claim is_exact(jobs, own, result)

@@ -1,6 +1,7 @@
 // Puts a plan of stretches, or its refusal, into words.
 import big { Integer }
 import ./numbers { with_commas }
+import ./overlaps { Shared }
 import ./room { Room }
 import ./stretches { Plan }
 import ./whole
@@ -8,7 +9,13 @@ import ./whole
 const seeds_per_piece = 4096
 
 // Passes on the text a piece at a time, so that memory doesn't grow with the number of seeds.
-pub fn write<E>(plan: Plan, spares: Int, add: fn([u8]) fails E) {
+pub fn write<E>(
+  plan: Plan,
+  spares: Int,
+  kept_names: [Text],
+  kept_overlaps: [Shared?],
+  add: fn([u8]) fails E,
+) {
   proved require plan.has_room_for(spares)
 
   add("Generator: {plan.room.cycle.generator.formula()}\n")
@@ -21,6 +28,14 @@ pub fn write<E>(plan: Plan, spares: Int, add: fn([u8]) fails E) {
   add("Draws that are safe for each job: {with_commas(plan.spacing)}\n")
   if plan.draws_to_avoid_crowding() is some(fewer) {
     add("CROWDED: the jobs may draw related values in step. To avoid it, keep --draws to {fewer}\n")
+  }
+
+  for own, overlap in kept_overlaps {
+    shared = overlap else continue
+    add(
+      "KEPT JOBS OVERLAP: draw {with_commas(shared.draw)} of {kept_names[own]} "
+        + "is draw {with_commas(shared.other_draw)} of {kept_names[shared.other]}\n"
+    )
   }
 
   write_table("job", plan.jobs, (first, end) => plan.seeds(first, end), add)

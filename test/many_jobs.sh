@@ -25,6 +25,10 @@ expect_rows 10000 ' OVERLAP: '
 audit report -a 2^20+1 -m 2^48 -n 10^30 $(seq 10000)
 expect_rows 10000 '^job [0-9, ]*$'
 
+# Nor are kept jobs. Each of these has a twin, and there's still room for a new job.
+audit space -a 0x5DEECE66D -c 11 -m 2^48 -j 1 -n 1 $(seq -f '%g:10^5' 5000) $(seq -f '%g:10^5' 5000)
+[ "$(grep -c '^KEPT JOBS OVERLAP: ' out)" = 10000 ]
+
 # This period is the largest prime below 10^13, and b starts 7,654,321,012,345 steps after a.
 audit report -a 377594038135680 -m 559999999998377 a=1:10^13 b=382101863895842:1
 expect_rows 1 'OVERLAP: draw 7,654,321,012,346 is draw 1 of b'
