@@ -34,6 +34,44 @@ test "seeds and counts are checked" with scenarios {
   })
 }
 
+test "a second value doesn't replace an option's first" with scenarios {
+  with_tool(() => {
+    expect run_command("report -a 65539 -m 2^31 -n 10^7 pay=1 -n 10^6 tax=19")
+      == bad_input("--draws was given twice (see --help)")
+    expect run_command("-a 5 space --multiplier 5 -m 8 -j 1 -n 1")
+      == bad_input("--multiplier was given twice (see --help)")
+  })
+}
+
+test "no option can be given twice, in either spelling or on either side of the command"
+    with scenarios {
+  (command, others, short, long) = each(
+    ("report", "-m 8", "-a", "--multiplier"),
+    ("report", "-a 5 -m 8", "-c", "--increment"),
+    ("report", "-a 5", "-m", "--modulus"),
+    ("report", "-a 5 -m 8", "-n", "--draws"),
+    ("space", "-m 8 -j 1 -n 1", "-a", "--multiplier"),
+    ("space", "-a 5 -m 8 -j 1 -n 1", "-c", "--increment"),
+    ("space", "-a 5 -j 1 -n 1", "-m", "--modulus"),
+    ("space", "-a 5 -m 8 -n 1", "-j", "--jobs"),
+    ("space", "-a 5 -m 8 -j 1", "-n", "--draws"),
+    ("space", "-a 5 -m 8 -j 1 -n 1", "-s", "--seed"),
+    ("space", "-a 5 -m 8 -j 1 -n 1", "--spare", "--spare"),
+  )
+  (first, second) = (each("{short} 2", "{long}=2"), each("{short} 2", "{long} 3"))
+  twice = bad_input("{long} was given twice (see --help)")
+  with_tool(() => {
+    expect run_command("{command} {first} {others}").exit_code != 2
+    expect run_command("{command} {first} {others} {second}") == twice
+
+    // Only the generator's options can come before the command.
+    if short is "-a" | "-c" | "-m" {
+      expect run_command("{first} {command} {others} {second}") == twice
+      expect run_command("{first} {second} {command} {others}") == twice
+    }
+  })
+}
+
 // The part of a report that starts with this heading.
 fn section(heading: Str, arguments: Str) -> Text {
   output = run_command("report {arguments}").stdout
