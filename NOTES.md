@@ -41,7 +41,8 @@ None.
   for reading. So octal reaches the same values as hex, though it takes up to 5,537 digits. The
   limit stops a slip such as 2^3100000000000 from using up the memory.
 - `--jobs` has to be below 2^63, since no longer list of seeds could be printed.
-- An option that's given twice takes its last value.
+- Only `-a`, `-c` and `-m` can come before the command. Any other is an unknown option there, even
+  if it's given again after the command.
 - Two jobs with the same name are bad input. That counts a name such as "job 2" that a job gets from
   its position, and all control characters count as the same. Case and inner spaces matter.
 - If the modulus is a power of two from 8 up, the multiplier is odd and the increment's remainder is

@@ -41,7 +41,8 @@ Build it with `stet release -o out/lcg-audit`.
 Job names, `-c` and `--draws` are optional. With no seeds, it audits one that has the longest cycle.
 A number may be written as `65539`, `0x5DEECE66D`, `0o13` (octal) or `2^31-1`. An exponent is always
 decimal. A leading zero, as in `013`, is bad input, since it could be octal or padding. Each term
-can be as large as 5,000 decimal digits, however it's written.
+can be as large as 5,000 decimal digits, however it's written. An option that's given twice is bad
+input, even with the same value.
 
 Give one job to an argument. Its name ends at the last `=`, and is bad input if it holds `=`, `:` or
 `,`, or begins or ends with a space. Inner spaces are fine, so `"1 odd=5"` is one job, called
@@ -257,7 +258,7 @@ the job itself is checked on every call too.
 
 These are only tested:
 - what number a text such as `2^31-1` stands for, and which input is refused as bad, such as a
-  leading zero, 2^63 jobs or a missing count
+  leading zero, 2^63 jobs, a repeated option or a missing count
 - splitting each job into its name, seed and count, and which names are accepted
 - printing each finding under the right job, and each job's and spare's seed once
 - when SHORT, REPEATS, STUCK, POOR and the OVERLAPS section are shown, and that a plan's CROWDED

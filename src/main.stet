@@ -346,7 +346,7 @@ fn main() -> u8 {
   // The exit code is never 0 if a part of the answer was lost.
   claim if result == 0 { io.with_stdout never failed }
 
-  options = cli.read<Options>("lcg-audit") catch e { return cli.report(e) }
+  options = cli.read<Options>("lcg-audit", reject_repeats: true) catch e { return cli.report(e) }
   run(options) catch failure {
     return match failure {
       :refused(message) | :unchecked(message) => report_error(1, message)
