@@ -72,6 +72,10 @@ has a count, they all need one.
   test: above 1 is good, and below 0.1 is POOR. It's measured against the modulus. But if that's a
   power of two from 8 up, with an odd multiplier and no increment, it's measured against a quarter
   of it, since no seed reaches more. A seed that reaches fewer values is still marked down.
+- **A good merit doesn't rule out planes.** Only sums that leave a single remainder are measured.
+  `report -a 1028927 -c 1 -m 2^32` gives pairs up to 61,440 planes and a merit of 1.449. But they
+  lie on just 1,919 lines, since `373 x[n] - 587 x[n+1]` alternates between two remainders. With a
+  power-of-two modulus, beware of multipliers that are 1 less than a multiple of 16, as that one is.
 - A relation has to hold in the lead-in too. If the cycle alone has **wider gaps**, a second table
   measures those. Judge a long job by that one.
 
