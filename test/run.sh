@@ -74,3 +74,13 @@ done
 
 expect_exit 3 without_output space -a 5 -c 1 -m 2^128 -j 2^63-1 -n 1 --spare 2^62
 expect_text err 'lcg-audit: the output is incomplete'
+
+# Nor may help that's lost, however it was asked for.
+to_full_disk() { timeout 60 "$PROGRAM" "$@" > /dev/full; }
+
+for request in --help -h help 'help report' 'help space' 'report --help' 'space -a 5 -h'; do
+  for lose in to_full_disk without_output; do
+    expect_exit 3 $lose $request
+    expect_text err 'lcg-audit: the output is incomplete'
+  done
+done
