@@ -346,6 +346,10 @@ fn main() -> u8 {
   // The exit code is never 0 if a part of the answer was lost.
   claim if result == 0 { io.with_stdout never failed }
 
+  // It's 3 if any output was lost. Console doesn't say when that happens, so nothing prints by it.
+  claim if io.with_stdout failed { result == 3 }
+  claim Console.print never called and Console.line never called
+
   options = cli.read<Options>("lcg-audit", reject_repeats: true) catch e { return cli.report(e) }
   run(options) catch failure {
     return match failure {

@@ -1049,9 +1049,26 @@ test "the help mentions spares" with scenarios {
   with_tool(() => { expect run_command(command).stdout.contains("--spare N") })
 }
 
-test "a reader that goes away ends the tool with 141" with scenarios {
+test "a command's help is printed in full, however it's asked for" with scenarios {
+  request = each("report --help", "report -h", "help report")
   with_tool(() => {
-    process = start_command("report -a 5 -m 8")
+    expected = """
+      usage: lcg-audit report [options] [SEEDS...]
+      audit each SEED or JOB=SEED, or else the best seed
+        -a, --multiplier A  what the generator multiplies by (required)
+        -c, --increment C   what it then adds (0 by default)
+        -m, --modulus M     what it divides by, to keep the remainder (required)
+        -n, --draws N       how many values a job draws, unless it has its own count
+        -h, --help
+      """
+    expect run_command(request) == CommandResult { stdout: expected + "\n" }
+  })
+}
+
+test "a reader that goes away ends the tool with 141" with scenarios {
+  request = each("report -a 5 -m 8", "--help")
+  with_tool(() => {
+    process = start_command(request)
     process.close_output()
     expect process.wait_for_exit(1m) == 141
   })
