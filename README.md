@@ -182,8 +182,8 @@ kept jobs are in the way, and you may find room on another cycle with `--seed`.
 
 ## Exit codes
 The exit code is 0 for an answer, whatever it says, 1 for a request that doesn't fit or a kept job
-that can't be checked, 2 for bad input, and 3 if the answer couldn't be written. It's 141 if the
-reader stops early, as `head` does.
+that can't be checked, 2 for bad input, and 3 if the answer or the help couldn't be written. It's
+141 if the reader stops early, as `head` does.
 
 ## How long it takes
 A modulus of up to 64 bits takes a small part of a second, 2^4096 about a second, and 10^4999 about
@@ -253,7 +253,8 @@ Proved for both:
   counts, as kept jobs must, is never read as one.
 - The generator has the multiplier, the increment and the modulus that were read, each in its place.
 - A job is NOT CHECKED, or can't be kept, exactly when its period has a prime factor above 10^13.
-- The exit code isn't 0 if writing the answer failed.
+- If writing the answer or the help fails, and that doesn't end the program with 141, the exit code
+  is 3.
 
 Primes, periods, relations, the spacing, the seed with the longest cycle and the steps between two
 seeds are found by unproved code, and checked on every call. It's those checks that are proved, so a

@@ -326,6 +326,10 @@ fn print(write: fn(fn([u8]) fails io.Error) fails io.Error) {
   }
 }
 
+fn print_help(lines: [LogLine]) {
+  print(add => for line in lines { add("{line.unquoted()}\n") })
+}
+
 fn run(options: Options) {
   claim before run_report(generator, _, _) { is_as_typed(generator, options) }
   claim before run_space(generator, _, _) { is_as_typed(generator, options) }
@@ -342,6 +346,14 @@ fn report_error(exit_code: u8, message: Str) -> u8 {
   io.report(exit_code, "lcg-audit: {system.unquoted_line(message)}")
 }
 
+fn report_failure(failure: Failure) -> u8 {
+  match failure {
+    :refused(message) | :unchecked(message) => report_error(1, message)
+    :bad_input(message) => report_error(2, message)
+    :write_failed(message) => report_error(3, message)
+  }
+}
+
 fn main() -> u8 {
   // The exit code is never 0 if a part of the answer was lost.
   claim if result == 0 { io.with_stdout never failed }
@@ -350,14 +362,12 @@ fn main() -> u8 {
   claim if io.with_stdout failed { result == 3 }
   claim Console.print never called and Console.line never called
 
-  options = cli.read<Options>("lcg-audit", reject_repeats: true) catch e { return cli.report(e) }
-  run(options) catch failure {
-    return match failure {
-      :refused(message) | :unchecked(message) => report_error(1, message)
-      :bad_input(message) => report_error(2, message)
-      :write_failed(message) => report_error(3, message)
-    }
+  options = cli.read<Options>("lcg-audit", reject_repeats: true, prints_help: false) catch e {
+    if e.reason is not :help { return cli.report(e) }
+    print_help(e.help) catch failure { return report_failure(failure) }
+    return 0
   }
 
+  run(options) catch failure { return report_failure(failure) }
   0
 }
