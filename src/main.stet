@@ -156,8 +156,7 @@ fn read_job(position: Int, text: Str) -> report.Job {
     none
   }
 
-  prove if before.is_blank() { not before.has(':') }
-  prove not typed_seed.has(':')
+  // Neither the count nor the name has a colon, which leaves just the one before the count.
   prove if typed_draws is some(count) { not count.has(':') }
   prove if after is not none { not before.has(':') }
   prove (after else before).bytes.count(byte => byte == ':') <= 1

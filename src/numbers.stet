@@ -10,9 +10,9 @@ pub type LeadingZero { digits: Text, is_exponent: Bool }
 
 // Reads a sum or a difference of terms, such as 65539, 0x5DEECE66D, 0o13 or 2^31-1.
 pub fn parse(text: Str) -> Integer {
+  // So another job can't hide in a job's seed or count.
   claim if succeeds { not text.has(':') }
 
-  proof a_part_has(text, '+', ':')
   var total = Integer.from_int(0)
   for added in text.split('+') {
     invariant if text.has(':') {
