@@ -176,9 +176,9 @@ any cycle or in a lead-in. The plan is still granted. Take one of each such pair
 prime factor above 10^13.
 
 The cycle is chosen just as it is with no kept jobs, and no other is tried. If they draw nothing
-from it, the seeds are the same too. Otherwise each new job's stretch has to fit in an unbroken run of
-free values, and even one new job can be CROWDED. If the request doesn't fit, the refusal says that
-kept jobs are in the way, and you may find room on another cycle with `--seed`.
+from it, the seeds are the same too. Otherwise each new job's stretch has to fit in an unbroken run
+of free values, and even one new job can be CROWDED. If the request doesn't fit, the refusal says
+that kept jobs are in the way, and you may find room on another cycle with `--seed`.
 
 ## Exit codes
 The exit code is 0 for an answer, whatever it says, 1 for a request that doesn't fit or a kept job
@@ -191,8 +191,8 @@ a minute. Beyond 64 bits, the time also depends on factoring the modulus, and p 
 that turns up. Two prime factors of 17 digits or more in one of those take a minute, and each two
 further digits take ten times as long. It then says on standard error that it's still factoring, and
 keeps going. For a number of a thousand digits, that notice takes minutes to come. A modulus with
-hundreds of different primes takes seconds, however small they are. Nothing bounds the wait: 2^128+1
-takes a minute and a half, and 2^256-189 longer.
+300 different primes takes about 40 seconds, however small they are, and one with 500 takes minutes.
+Nothing bounds the wait: 2^128+1 takes a minute and a half, and 2^256-189 longer.
 
 Checking 10,000 jobs for overlaps, or fitting new ones around them, takes about three seconds on
 2^48 or 2^31-1, whatever their counts. It's slower if the period has a large prime factor. With one
