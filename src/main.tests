@@ -79,6 +79,57 @@ fn section(heading: Str, arguments: Str) -> Text {
   (found else panic("the report has that section")).trim_end()
 }
 
+test "a whole report for a best seed that has a lead-in" with scenarios {
+  with_tool(() => {
+    expected = """
+      Generator: x -> (3141592622 x + 2718281829) mod 10000000000
+      Modulus: 2^10 * 5^10
+      Longest cycle: 7,812,500, as from seed 0
+      Shortest cycle: 1, as from seed 8079704551
+
+      CYCLES
+      job        seed  lead-in     period
+      best seed     0       10  7,812,500  SHORT: under 1% of the modulus
+
+      WEAK LOW DIGITS
+      For best seed:
+        last              lead-in   period
+        1 bit                   1        1  STUCK
+        2 bits                  2        1  STUCK
+        3 bits                  3        1  STUCK
+        4 bits                  4        1  STUCK
+        8 bits                  8        1  STUCK
+        1 decimal digit         1        4
+        2 decimal digits        2       20
+        3 decimal digits        3      100
+        4 decimal digits        4      500
+        8 decimal digits        8  312,500
+
+      PLANES (each relation holds mod 10000000000 for every n, where x[0] is the seed)
+      For best seed:
+        outputs  max planes         gap  merit        relation
+              2      67,654  1/67,428.3  1.428        67428 x[n] + 226 x[n+1] = 4331693354
+              3       1,479     1/965.1  0.376        626 x[n] - 723 x[n+1] - 130 x[n+2] = 5907066923
+              4         334     1/243.9  1.746        96 x[n] + 8 x[n+1] + 224 x[n+2] - 6 x[n+3] = 1664865422
+              5          78      1/40.5  0.057  POOR  8 x[n] + 32 x[n+1] - 12 x[n+2] - 19 x[n+3] - 7 x[n+4] = 6159409102
+              6          78      1/40.5  2.287        8 x[n] + 32 x[n+1] - 12 x[n+2] - 19 x[n+3] - 7 x[n+4] = 6159409102
+              7          53      1/26.0  3.854        2 x[n] + 5 x[n+1] - 10 x[n+2] - 2 x[n+3] - x[n+4] + 16 x[n+5] + 17 x[n+6] = 8152022877
+              8          29      1/12.5  0.246        4 x[n] - 8 x[n+1] + x[n+2] + 7 x[n+3] + 4 x[n+4] - x[n+5] - x[n+6] + 3 x[n+7] = 2717340959
+        After the lead-in, the gaps are wider:
+        outputs  max planes        gap  merit
+              2       2,371  1/1,733.4  0.000  POOR
+              3         227    1/152.0  0.001  POOR
+              4          74     1/43.7  0.001  POOR
+              5          42     1/23.8  0.004  POOR
+              6          20      1/8.9  0.000  POOR
+              7          21      1/8.7  0.001  POOR
+              8          18      1/7.6  0.004  POOR
+      """
+    expect run_command("report -a 3141592622 -c 2718281829 -m 10^10")
+      == CommandResult { stdout: expected + "\n" }
+  })
+}
+
 // 16807 * 1700123165 + 12345 leaves 1700123165 again, and the other seeds share one cycle.
 test "the overview gives the longest and the shortest cycle, each with its seed" with scenarios {
   with_tool(() => {
@@ -778,6 +829,35 @@ test "kept jobs can overlap on another cycle, and only within their counts" with
   })
 }
 
+test "each kept job's overlap is told by name, and one that has none gets no line" with scenarios {
+  with_tool(() => {
+    expected = """
+      Generator: x -> (48271 x + 0) mod 2147483647
+      Cycle: 2,147,483,646, from seed 1
+      Free of kept jobs: 1,847,483,646
+      Draws asked for each job: 1,000,000
+      Draws that are safe for each job: 156,648,493
+      KEPT JOBS OVERLAP: draw 1 of pay is draw 1 of job 5
+      KEPT JOBS OVERLAP: draw 1 of tax is draw 2 of pay
+      KEPT JOBS OVERLAP: draw 1 of job 5 is draw 1 of pay
+
+      job  seed
+        1  1893976144
+        2  521578099
+        3  910229555
+        4  885336613
+        5  693480569
+        6  1856108972
+
+      spare  seed
+          1  291602509
+      """
+    expect run_command(
+      "space -a 48271 -m 2^31-1 -j 6 -n 10^6 --spare 1 pay=1:10^8 2:10^8 tax=48271:5 ship=3:10^8 =1:2"
+    ) == CommandResult { stdout: expected + "\n" }
+  })
+}
+
 test "kept jobs can overlap in a lead-in, and that comes after CROWDED" with scenarios {
   with_tool(() => {
     expected = """
@@ -850,6 +930,8 @@ test "a refusal says that kept jobs are in the way" with scenarios {
       == in_the_way(0, "The most that --draws can be is 1654771653, or 1022705125 without crowding")
     expect run_command("space -a 5 -c 1 -m 16 -j 3 -n 1 0:14")
       == in_the_way(0, "There's no room for even one draw each")
+    expect run_command("space -a 65539 -m 2^31 -j 1 -n 1 pay=1:2^28 tax=3:2^29")
+      == in_the_way(1, "There's no room for even one draw each")
 
     // The cycle from seed 5 is as long, and is free.
     expect run_command("space -a 65539 -m 2^31 -j 1 -n 1 1:10^30")
@@ -857,14 +939,22 @@ test "a refusal says that kept jobs are in the way" with scenarios {
   })
 }
 
+fn unchecked(name: Str) -> CommandResult {
+  CommandResult {
+    exit_code: 1,
+    stderr: "lcg-audit: refused: can't check {name}, since its period has a prime factor above "
+      + "10^13\n",
+  }
+}
+
 test "a job that can't be checked can't be kept, whatever its cycle" with scenarios {
-  seed = each(0, 1)
+  request = "space -a 4294957665 -m 18446702708879523839 -j 1 -n 1"
   with_tool(() => {
-    expect run_command("space -a 4294957665 -m 18446702708879523839 -s {seed} -j 1 -n 1 0:1 a=1:1")
-      == CommandResult {
-        exit_code: 1,
-        stderr: "lcg-audit: refused: can't check a, since its period has a prime factor above 10^13\n",
-      }
+    for seed in [0, 1] {
+      expect run_command("{request} -s {seed} 0:1 a=1:1") == unchecked("a")
+    }
+
+    expect run_command("{request} zero=0:1 pay=1:1") == unchecked("pay")
   })
 }
 
@@ -991,6 +1081,8 @@ test "spares that would come round to the first job are refused" with scenarios 
     }
 
     expect run_command("space -a 65539 -m 2^31 -j 1 -n 1 --spare 1") == too_many_spares(0, "job 1")
+    expect run_command("space -a 48271 -m 2^31-1 -j 5 -n 10^6 --spare 4")
+      == too_many_spares(3, "job 1")
 
     // These fill the cycle to its last value.
     expect_spares("-a 1 -c 1 -m 6 -j 3 -n 1", "3", "    1  3\n    2  4\n    3  5\n")
@@ -1004,6 +1096,8 @@ test "spares that would reach a kept job are refused, even if another run has ro
   with_tool(() => {
     expect_spares(request, "1", "    1  0\n")
     expect run_command("space {request} --spare 2") == too_many_spares(1, "a kept job")
+    expect run_command("space -a 1 -c 1 -m 100 -j 3 -n 1 a=99:10 b=59:10 --spare 2")
+      == too_many_spares(0, "a kept job")
   })
 }
 
@@ -1018,6 +1112,11 @@ test "a refusal says if the draws that it names leave too little room for the sp
       == CommandResult { ..alone, stderr: "{alone.stderr.trim_end()}{fullest}\n" }
     expect run_command("{request} --spare 3")
       == CommandResult { ..alone, stderr: "{alone.stderr.trim_end()}{fullest}{roomy}\n" }
+    expect run_command("space -a 1664525 -c 1013904223 -m 2^32 -j 8 -n 2^30 --spare 5") == refused(
+      "8,589,934,592 values, but the cycle from seed 0 has only 4,294,967,296. The most that "
+        + "--draws can be is 536870912, or 331804471 without crowding. With --draws 536870912, the "
+        + "most that --spare can be is 0. With --draws 331804471, the most that --spare can be is 4"
+    )
 
     // Seven jobs of one draw each leave room for six spares here.
     small = "space -a 1 -c 1 -m 13 -j 7 -n 2"
@@ -1062,6 +1161,24 @@ test "a command's help is printed in full, however it's asked for" with scenario
         -h, --help
       """
     expect run_command(request) == CommandResult { stdout: expected + "\n" }
+  })
+}
+
+test "the help for space is printed in full" with scenarios {
+  with_tool(() => {
+    expected = """
+      usage: lcg-audit space [options] [KEPT...]
+      suggest seeds that avoid each other and any kept jobs
+        -a, --multiplier A  what the generator multiplies by (required)
+        -c, --increment C   what it then adds (0 by default)
+        -m, --modulus M     what it divides by, to keep the remainder (required)
+        -j, --jobs N        how many new jobs need a seed (required)
+        -n, --draws N       how many values each new job draws (required)
+        -s, --seed SEED     share out this seed's cycle, in place of the longest one
+        --spare N           how many spare seeds to list below the plan (0 by default)
+        -h, --help
+      """
+    expect run_command("space --help") == CommandResult { stdout: expected + "\n" }
   })
 }
 
