@@ -2,12 +2,12 @@
 import big { Integer }
 import cli
 import io
-import printf
 import system
 import ./cycles { Cycle, Factored, Usage }
 import ./extremes
 import ./generator { Generator }
-import ./numbers
+import ./input { BadInput, read_count, read_number, read_seed, value_of }
+import ./job_syntax
 import ./overlaps
 import ./places
 import ./plan_report
@@ -55,22 +55,8 @@ Space is cli.Cli {
   jobs as "-j --jobs N", draws as "-n --draws N", seed as "-s --seed SEED", spare as "--spare N"
 }
 
-// The ways that a run can fail. Each one holds the message for the user.
-type Failure = refused(Text) | unchecked(Text) | bad_input(Text) | write_failed(Text)
-
-fn read_number(what: Str, text: Str) -> Integer {
-  numbers.parse(text) catch e {
-    fail Failure.bad_input(match e {
-      :unreadable =>
-        "{what} has to be a number such as 65539, 0x5DEECE66D or 2^31-1, of at most 5,000 digits"
-      :leading_zero(found) => "{what} {found.advice()}"
-    })
-  }
-}
-
-spec fn value_of(typed: Str) -> Integer? {
-  numbers.parse(typed) catch _ { none }
-}
+// The ways that a run can fail once its input has been read. Each holds the message for the user.
+type Failure = refused(Text) | unchecked(Text) | write_failed(Text)
 
 // The generator has the constants that were typed, each in its own place.
 spec fn is_as_typed(generator: Generator, options: Options) -> Bool {
@@ -90,114 +76,34 @@ fn read_generator(options: Options) -> Generator {
   multiplier = read_number("the multiplier", options.multiplier)
   increment = read_number("the increment", options.increment)
   modulus = read_number("the modulus", options.modulus)
-  Generator.new(multiplier, increment, modulus) catch e { fail Failure.bad_input(e.message) }
-}
-
-fn read_seed(what: Str, text: Str) -> Integer {
-  seed = read_number(what, text)
-  if seed.negative { fail Failure.bad_input("{what} can't be negative") }
-  seed
-}
-
-fn read_count(what: Str, text: Str) -> Integer {
-  claim if succeeds { result.value() >= 1 }
-
-  count = read_number(what, text)
-  if whole.is_less(count, whole.of(1)) { fail Failure.bad_input("{what} has to be at least 1") }
-  count
+  Generator.new(multiplier, increment, modulus) catch e { fail BadInput(e.message) }
 }
 
 // Each job gets a line of output, so there's no use for more than an Int can count.
 fn read_job_count(text: Str) -> Int {
   claim if succeeds { result >= 1 and is_count_of(result, text) }
 
-  read_count("--jobs", text).to_int() else fail Failure.bad_input("--jobs has to be below 2^63")
+  read_count("--jobs", text).to_int() else fail BadInput("--jobs has to be below 2^63")
 }
 
 fn read_spare_count(text: Str) -> Int {
   claim if succeeds { result >= 0 and is_count_of(result, text) }
 
   count = read_number("--spare", text)
-  if whole.is_less(count, whole.of(0)) { fail Failure.bad_input("--spare can't be negative") }
-  count.to_int() else fail Failure.bad_input("--spare has to be below 2^63")
+  if whole.is_less(count, whole.of(0)) { fail BadInput("--spare can't be negative") }
+  count.to_int() else fail BadInput("--spare has to be below 2^63")
 }
 
 spec fn is_count_of(count: Int, typed: Str) -> Bool {
   value_of(typed) is some(number) and number.value() == count
 }
 
-// Refuses a name that could be a list of jobs, or that could pass for another by its spaces.
-fn read_name(typed: Str) -> Text {
-  name = printf.replace_control_chars(typed)
-  has_separator = typed.has('=') or typed.has(':') or typed.has(',')
-  if has_separator or typed.starts_with(" ") or typed.ends_with(" ") {
-    fail Failure.bad_input(
-      "the job name \"{name}\" can't hold '=', ':' or ',', or begin or end with a space. "
-        + "Give one job to an argument"
-    )
-  }
-
-  name
-}
-
-// Reads SEED or JOB=SEED, with or without :DRAWS. A job that has no name goes by its position.
-fn read_job(position: Int, text: Str) -> report.Job {
-  // A list of kept jobs is never read as one, however they're joined. Each has a colon before its
-  // count.
-  claim if succeeds { text.bytes.count(byte => byte == ':') <= 1 }
-
-  (before, after) = text.cut_last('=')
-  name = if after is none or before.is_blank() { "job {position}" } else { read_name(before) }
-  (typed_seed, typed_draws) = (after else before).cut(':')
-  seed = read_seed("the seed of {name}", typed_seed)
-  draws = if typed_draws is some(count) {
-    read_count("the number of draws of {name}", count)
-  } else {
-    none
-  }
-
-  // Neither the count nor the name has a colon, which leaves just the one before the count.
-  prove if typed_draws is some(count) { not count.has(':') }
-  prove if after is not none { not before.has(':') }
-  prove (after else before).bytes.count(byte => byte == ':') <= 1
-  report.Job { name, seed, draws }
-}
-
-fn read_jobs(seeds: [Text]) -> List<report.Job> {
-  var jobs = List<report.Job>(), names = Set<Text>()
-  for index, text in seeds {
-    invariant every listed in jobs { names.has(listed.name) }
-
-    job = read_job(index + 1, text)
-    if names.has(job.name) {
-      fail Failure.bad_input("the job name \"{job.name}\" is used twice")
-    }
-
-    names.add(job.name)
-    jobs.push(job)
-  }
-
-  jobs
-}
-
 fn run_report(generator: Generator, seeds: [Text], options: Report) {
-  // No two jobs in a report have the same name.
-  claim before report.text(_, audited, _) {
-    every later in 0..audited.size {
-      every earlier in 0..later { audited[earlier].name != audited[later].name }
-    }
-  }
+  claim before report.text(_, audited, _) { job_syntax.have_different_names(audited) }
 
-  jobs = read_jobs(seeds)
+  jobs = job_syntax.read_all(seeds)
   draws = if options.draws is some(text) { read_count("--draws", text) } else { none }
-  if draws is none
-      and jobs.any(job => job.draws is not none)
-      and jobs.first_where(job => job.draws is none) is some(uncounted) {
-    fail Failure.bad_input(
-      "{uncounted.name} needs a number of draws too. Write SEED:DRAWS, or give --draws"
-    )
-  }
-
+  if draws is none { job_syntax.refuse_partial_counts(jobs) }
   print(add => add(report.text(generator, jobs, draws)))
 }
 
@@ -206,8 +112,8 @@ data KeptJob { name: Text, seed: Integer, draws: Integer }
 // --draws is for the new jobs, so a kept one has to have its own count.
 fn read_kept_jobs(typed: [Text]) -> List<KeptJob> {
   var kept = List<KeptJob>()
-  for job in read_jobs(typed) {
-    draws = job.draws else fail Failure.bad_input(
+  for job in job_syntax.read_all(typed) {
+    draws = job.draws else fail BadInput(
       "{job.name} is kept, so it needs its own number of draws. Write SEED:DRAWS"
     )
     kept.push(KeptJob { name: job.name, seed: job.seed, draws })
@@ -348,7 +254,6 @@ fn report_error(exit_code: u8, message: Str) -> u8 {
 fn report_failure(failure: Failure) -> u8 {
   match failure {
     :refused(message) | :unchecked(message) => report_error(1, message)
-    :bad_input(message) => report_error(2, message)
     :write_failed(message) => report_error(3, message)
   }
 }
@@ -367,6 +272,12 @@ fn main() -> u8 {
     return 0
   }
 
-  run(options) catch failure { return report_failure(failure) }
+  run(options) catch e {
+    return match e {
+      BadInput(bad) => report_error(2, bad.message)
+      Failure(failure) => report_failure(failure)
+    }
+  }
+
   0
 }

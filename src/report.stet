@@ -5,6 +5,7 @@ import ./cycles { Cycle, Factored, Usage }
 import ./digits
 import ./extremes { is_longest }
 import ./generator { Generator }
+import ./jobs { Job }
 import ./numbers { with_commas }
 import ./overlaps
 import ./primes
@@ -12,8 +13,6 @@ import ./relations { Relation }
 import ./whole
 
 const passing_merit = 0.1  // This is Knuth's pass mark.
-
-pub data Job { name: Text, seed: Integer, draws: Integer? }
 
 type TracedJob { name: Text, seed: Integer, draws: Integer?, cycle: Cycle }
   // The cycle is that of the seed that's shown beside it.
