@@ -56,14 +56,6 @@ pub fn Cycle.after_lead_in(self) -> Cycle {
   find(@generator, @generator.jump(@seed, whole.of(@lead_in)), @period_primes)
 }
 
-// A job that's in use today, and how many draws it makes.
-pub data Usage { cycle: Cycle, draws: Integer }
-
-// The job draws this value within its count.
-pub spec fn Usage.takes(self, value: Int) -> Bool {
-  any draw in 1..=@draws.value() { @cycle.draw(draw) == value }
-}
-
 // A generator with its factoring done, which is the slow part and is the same for every seed.
 pub type Factored {
   pub readonly generator: Generator,

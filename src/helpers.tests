@@ -1,7 +1,8 @@
 // What the tests of several modules share.
 import big { Integer }
-import ./cycles { Factored, Usage }
+import ./cycles { Factored }
 import ./generator { Generator }
+import ./jobs { Usage }
 import ./numbers
 import ./whole
 
@@ -67,7 +68,7 @@ pub fn all_toys(modulus: Int) -> List<Toy> {
 pub data ToyJob { seed: Int, draws: Int } where 0 <= seed <= 2000, 1 <= draws <= 2001
 
 pub fn ToyJob.real(self, factored: Factored) -> Usage {
-  Usage { cycle: factored.cycle(whole.of(@seed)), draws: whole.of(@draws) }
+  Usage { name: "toy", cycle: factored.cycle(whole.of(@seed)), draws: whole.of(@draws) }
 }
 
 pub fn ToyJob.drawn(self, toy: Toy) -> List<Int> {

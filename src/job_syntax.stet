@@ -26,6 +26,20 @@ pub fn read_all(typed: [Text]) -> List<Job> {
   jobs
 }
 
+// --draws is for the new jobs, so a kept one has to have its own count.
+pub fn read_kept(typed: [Text]) -> List<Job> {
+  claim if succeeds {
+    every job in result { job.draws is not none }
+  }
+
+  kept = read_all(typed)
+  if kept.first_where(job => job.draws is none) is some(uncounted) {
+    fail BadInput("{uncounted.name} is kept, so it needs its own number of draws. Write SEED:DRAWS")
+  }
+
+  kept
+}
+
 // For a report with no --draws. If one job has a count, they all need one.
 pub fn refuse_partial_counts(jobs: [Job]) {
   if jobs.any(job => job.draws is not none)

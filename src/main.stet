@@ -3,11 +3,12 @@ import big { Integer }
 import cli
 import io
 import system
-import ./cycles { Cycle, Factored, Usage }
+import ./cycles { Cycle, Factored }
 import ./extremes
 import ./generator { Generator }
 import ./input { BadInput, read_count, read_number, read_seed, value_of }
 import ./job_syntax
+import ./jobs { Job }
 import ./overlaps
 import ./places
 import ./plan_report
@@ -107,29 +108,15 @@ fn run_report(generator: Generator, seeds: [Text], options: Report) {
   print(add => add(report.text(generator, jobs, draws)))
 }
 
-data KeptJob { name: Text, seed: Integer, draws: Integer }
-
-// --draws is for the new jobs, so a kept one has to have its own count.
-fn read_kept_jobs(typed: [Text]) -> List<KeptJob> {
-  var kept = List<KeptJob>()
-  for job in job_syntax.read_all(typed) {
-    draws = job.draws else fail BadInput(
-      "{job.name} is kept, so it needs its own number of draws. Write SEED:DRAWS"
-    )
-    kept.push(KeptJob { name: job.name, seed: job.seed, draws })
-  }
-
-  kept
-}
-
-fn find_room(factored: Factored, cycle: Cycle, kept: [KeptJob]) -> Room {
+fn find_room(factored: Factored, cycle: Cycle, kept: [Job]) -> Room {
+  proved require every job in kept { job.draws is not none }
   proved require cycle.generator == factored.generator
 
   // Each kept job is avoided with its own seed and count.
   claim if succeeds {
     result.cycle == cycle
       and result.kept.size == kept.size
-      and every index, job in kept { is_usage_of(result.kept[index], factored.generator, job) }
+      and every index, job in kept { result.kept[index].is_of(job, factored.generator) }
   }
 
   claim if succeeds {
@@ -138,18 +125,12 @@ fn find_room(factored: Factored, cycle: Cycle, kept: [KeptJob]) -> Room {
 
   claim if fails { fails :unchecked(_) }
 
-  usages = kept.map(job => Usage { cycle: factored.cycle(job.seed), draws: job.draws })
+  usages = kept.map(job => job.usage(factored.cycle(job.seed)) else panic("a kept job has a count"))
   Room.new(factored, cycle, usages) catch e {
     fail Failure.unchecked(
       "refused: can't check {kept[e.job].name}, since its period has a prime factor above 10^13"
     )
   }
-}
-
-spec fn is_usage_of(usage: Usage, generator: Generator, job: KeptJob) -> Bool {
-  usage.cycle.generator == generator
-    and usage.cycle.seed.value() == job.seed.value().floor_mod(generator.modulus.value())
-    and usage.draws == job.draws
 }
 
 // These are the jobs and the draws that were asked for, on the given seed's cycle or the longest.
@@ -164,24 +145,24 @@ spec fn is_requested(options: Space, cycle: Cycle, jobs: Int, draws: Integer) ->
 }
 
 fn run_space(generator: Generator, kept: [Text], options: Space) {
-  claim before plan_report.write(plan, spares, _, _, _) {
+  claim before plan_report.write(plan, spares, _, _) {
     plan.room.cycle.generator == generator
       and is_requested(options, plan.room.cycle, plan.jobs, plan.draws)
       and is_count_of(spares, options.spare)
   }
 
   // The plan is the one that the jobs alone would get, so spares change no seed or safe draws.
-  claim before plan_report.write(plan, _, _, _, _) {
+  claim before plan_report.write(plan, _, _, _) {
     stretches.plan(plan.room, plan.jobs, plan.draws) == plan
   }
 
   // A plan that gives no warning has no kept jobs that share a value.
-  claim before plan_report.write(plan, _, _, kept_overlaps, _) {
+  claim before plan_report.write(plan, _, kept_overlaps, _) {
     if every overlap in kept_overlaps { overlap is none } { overlaps.are_apart(plan.room.kept) }
   }
 
   // Each kept job's warning is the one that a report of the kept jobs would give.
-  claim before plan_report.write(plan, _, _, kept_overlaps, _) {
+  claim before plan_report.write(plan, _, kept_overlaps, _) {
     kept_overlaps.size == plan.room.kept.size and every own, overlap in kept_overlaps {
       overlaps.is_first_overlap(plan.room.kept, own, overlap)
     }
@@ -213,7 +194,7 @@ fn run_space(generator: Generator, kept: [Text], options: Space) {
   draws = read_count("--draws", options.draws)
   seed = if options.seed is some(text) { read_seed("--seed", text) } else { none }
   spares = read_spare_count(options.spare)
-  kept_jobs = read_kept_jobs(kept)
+  kept_jobs = job_syntax.read_kept(kept)
   factored = Factored.new(generator)
   cycle = if seed is some(given) { factored.cycle(given) } else { extremes.longest(factored) }
   room = find_room(factored, cycle, kept_jobs)
@@ -221,8 +202,7 @@ fn run_space(generator: Generator, kept: [Text], options: Space) {
     else fail Failure.refused(plan_report.refusal(room, jobs, draws, spares))
   if not plan.has_room_for(spares) { fail Failure.refused(plan_report.spare_refusal(plan)) }
   kept_overlaps = overlaps.among(factored, room.kept)
-  kept_names = kept_jobs.map(job => job.name)
-  print(add => plan_report.write(plan, spares, kept_names, kept_overlaps, add))
+  print(add => plan_report.write(plan, spares, kept_overlaps, add))
 }
 
 fn print(write: fn(fn([u8]) fails io.Error) fails io.Error) {

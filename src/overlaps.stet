@@ -6,8 +6,9 @@
 part proofs/overlaps
 
 import big { Integer }
-import ./cycles { Cycle, Factored, Usage }
+import ./cycles { Cycle, Factored }
 import ./generator { Generator }
+import ./jobs { Usage }
 import ./places { Place }
 import ./whole
 

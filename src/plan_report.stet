@@ -9,13 +9,7 @@ import ./whole
 const seeds_per_piece = 4096
 
 // Passes on the text a piece at a time, so that memory doesn't grow with the number of seeds.
-pub fn write<E>(
-  plan: Plan,
-  spares: Int,
-  kept_names: [Text],
-  kept_overlaps: [Shared?],
-  add: fn([u8]) fails E,
-) {
+pub fn write<E>(plan: Plan, spares: Int, kept_overlaps: [Shared?], add: fn([u8]) fails E) {
   proved require plan.has_room_for(spares)
 
   add("Generator: {plan.room.cycle.generator.formula()}\n")
@@ -33,8 +27,8 @@ pub fn write<E>(
   for own, overlap in kept_overlaps {
     shared = overlap else continue
     add(
-      "KEPT JOBS OVERLAP: draw {with_commas(shared.draw)} of {kept_names[own]} "
-        + "is draw {with_commas(shared.other_draw)} of {kept_names[shared.other]}\n"
+      "KEPT JOBS OVERLAP: draw {with_commas(shared.draw)} of {plan.room.kept[own].name} "
+        + "is draw {with_commas(shared.other_draw)} of {plan.room.kept[shared.other].name}\n"
     )
   }
 

@@ -1,11 +1,11 @@
 // Puts the audit's findings into words.
 import big { Integer }
 import unicode
-import ./cycles { Cycle, Factored, Usage }
+import ./cycles { Cycle, Factored }
 import ./digits
 import ./extremes { is_longest }
 import ./generator { Generator }
-import ./jobs { Job }
+import ./jobs { Job, Usage }
 import ./numbers { with_commas }
 import ./overlaps
 import ./primes
@@ -14,9 +14,9 @@ import ./whole
 
 const passing_merit = 0.1  // This is Knuth's pass mark.
 
-type TracedJob { name: Text, seed: Integer, draws: Integer?, cycle: Cycle }
-  // The cycle is that of the seed that's shown beside it.
-  claim @cycle.seed.value() == @seed.value().floor_mod(@cycle.generator.modulus.value())
+// A job, beside the cycle of the seed that's shown for it.
+type Audited { job: Job, cycle: Cycle }
+  claim @job.leads_to(@cycle)
 
 // With no jobs, it audits a seed that has the longest cycle. `draws` is for each job that has no
 // count of its own.
@@ -27,36 +27,37 @@ pub fn text(generator: Generator, jobs: [Job], draws: Integer?) -> Text {
 
   factored = Factored.new(generator)
   longest = extremes.longest(factored)
-  traced = trace_jobs(factored, jobs, longest, draws)
-  var sections: List<Text> = [overview(factored, longest), cycles_section(traced, longest)]
-  if overlaps_section(traced, factored) is some(section) { sections.push(section) }
-  sections.push(digits_section(traced, factored))
-  sections.push(planes_section(traced, generator.modulus))
+  audited = jobs_to_audit(factored, jobs, longest, draws)
+  var sections: List<Text> = [overview(factored, longest), cycles_section(audited, longest)]
+  if overlaps_section(audited, factored) is some(section) { sections.push(section) }
+  sections.push(digits_section(audited, factored))
+  sections.push(planes_section(audited, generator.modulus))
   sections.join("\n")
 }
 
-fn trace_jobs(factored: Factored, jobs: [Job], longest: Cycle, draws: Integer?) -> List<TracedJob> {
+fn jobs_to_audit(
+  factored: Factored,
+  jobs: [Job],
+  longest: Cycle,
+  draws: Integer?,
+) -> List<Audited> {
   proved require longest.generator == factored.generator, is_longest(longest)
 
   // No job is left out, or is given another's seed or count.
   claim result.size == max(jobs.size, 1)
   claim every index, job in jobs {
-    result[index].name == job.name
-      and result[index].seed == job.seed
-      and result[index].draws == (job.draws else draws)
+    result[index].job == Job { ..job, draws: job.draws else draws }
   }
 
-  claim every job in result { job.cycle.generator == factored.generator }
+  claim every entry in result { entry.cycle.generator == factored.generator }
   claim if jobs.is_empty() { is_longest(result[0].cycle) }
 
   if jobs.is_empty() {
-    return [TracedJob { name: "best seed", seed: longest.seed, draws, cycle: longest }]
+    return [Audited { job: Job { name: "best seed", seed: longest.seed, draws }, cycle: longest }]
   }
 
-  jobs.map(job => TracedJob {
-    name: job.name,
-    seed: job.seed,
-    draws: job.draws else draws,
+  jobs.map(job => Audited {
+    job: Job { ..job, draws: job.draws else draws },
     cycle: factored.cycle(job.seed),
   })
 }
@@ -74,10 +75,9 @@ fn overview(factored: Factored, longest: Cycle) -> Text {
   lines.join("\n") + "\n"
 }
 
-fn cycles_section(jobs: [TracedJob], longest: Cycle) -> Text {
+fn cycles_section(audited: [Audited], longest: Cycle) -> Text {
   var rows: List<List<Text>> = [["job", "seed", "lead-in", "period"]]
-  for job in jobs {
-    cycle = job.cycle
+  for Audited { job, cycle } in audited {
     var warnings = List<Text>()
     if shortness(cycle, longest) is some(reason) { warnings.push("SHORT: {reason}") }
     if job.draws is some(count) and whole.is_less(cycle.fresh_draws(), count) {
@@ -110,31 +110,30 @@ fn shortness(cycle: Cycle, longest: Cycle) -> Text? {
 }
 
 // There's none unless there are several jobs, and they have counts.
-fn overlaps_section(jobs: [TracedJob], factored: Factored) -> Text? {
-  proved require every job in jobs { job.cycle.generator == factored.generator }
+fn overlaps_section(audited: [Audited], factored: Factored) -> Text? {
+  proved require every entry in audited { entry.cycle.generator == factored.generator }
 
-  // Each job is checked with its own seed and count.
+  // Each job is checked with its own name, seed and count.
   claim before overlaps.find(_, checked) {
-    checked.size == jobs.size and every index, job in jobs {
-      checked[index].cycle == job.cycle and checked[index].draws == job.draws
+    checked.size == audited.size and every index, entry in audited {
+      checked[index].cycle == entry.cycle and checked[index].is_of(entry.job, factored.generator)
     }
   }
 
-  if jobs.size < 2 { return none }
+  if audited.size < 2 { return none }
   var usages = List<Usage>()
-  for job in jobs {
-    usages.push(Usage { cycle: job.cycle, draws: try job.draws })
-  }
+  for entry in audited { usages.push(try entry.job.usage(entry.cycle)) }
 
   var rows: List<List<Text>> = [["job", "draws", "safe draws"]]
   for index, found in overlaps.find(factored, usages) {
-    rows.push([jobs[index].name, with_commas(usages[index].draws)] + overlap_cells(found, jobs))
+    job = usages[index]
+    rows.push([job.name, with_commas(job.draws)] + overlap_cells(found, usages))
   }
 
   "OVERLAPS\n" + unicode.format_table(rows, [:left, :right, :right])
 }
 
-fn overlap_cells(found: overlaps.Finding?, jobs: [TracedJob]) -> List<Text> {
+fn overlap_cells(found: overlaps.Finding?, jobs: [Usage]) -> List<Text> {
   finding = found else return ["unknown", "NOT CHECKED"]
   shared = finding.overlap else return [with_commas(finding.safe_draws)]
   [
@@ -144,9 +143,10 @@ fn overlap_cells(found: overlaps.Finding?, jobs: [TracedJob]) -> List<Text> {
   ]
 }
 
-fn digits_section(jobs: [TracedJob], factored: Factored) -> Text {
-  findings = jobs.map(job => digits_table(digits.weaknesses(job.cycle, factored.modulus_primes)))
-  "WEAK LOW DIGITS\n" + by_finding(jobs, findings)
+fn digits_section(audited: [Audited], factored: Factored) -> Text {
+  findings =
+    audited.map(entry => digits_table(digits.weaknesses(entry.cycle, factored.modulus_primes)))
+  "WEAK LOW DIGITS\n" + by_finding(audited, findings)
 }
 
 fn digits_table(weaknesses: [digits.Weakness]) -> Text {
@@ -172,20 +172,20 @@ fn digits_name(weak: digits.Weakness) -> Text {
   "{weak.count.with_noun("digit", "digits")} in base {weak.base}"
 }
 
-fn planes_section(jobs: [TracedJob], modulus: Integer) -> Text {
+fn planes_section(audited: [Audited], modulus: Integer) -> Text {
   var finder = relations.Finder.new(), findings = List<Text>()
-  for job in jobs {
-    found = finder.find(job.cycle)
+  for Audited { cycle, .. } in audited {
+    found = finder.find(cycle)
     var finding = planes_table(found)
-    if job.cycle.lead_in > 0 {
-      finding.add(wider_gaps_table(found, finder.find(job.cycle.after_lead_in())))
+    if cycle.lead_in > 0 {
+      finding.add(wider_gaps_table(found, finder.find(cycle.after_lead_in())))
     }
 
     findings.push(finding)
   }
 
   "PLANES (each relation holds mod {modulus} for every n, where x[0] is the seed)\n"
-    + by_finding(jobs, findings)
+    + by_finding(audited, findings)
 }
 
 fn planes_table(found: [Relation]) -> Text {
@@ -248,9 +248,12 @@ fn sum_text(coefficients: [Integer]) -> Text {
 }
 
 // Writes each finding once, below the names of the jobs that share it.
-fn by_finding(jobs: [TracedJob], findings: [Text]) -> Text {
+fn by_finding(audited: [Audited], findings: [Text]) -> Text {
   var names = Map<Text, List<Text>>()
-  for index, finding in findings { names.get_or_insert(finding, []).push(jobs[index].name) }
+  for index, finding in findings {
+    names.get_or_insert(finding, []).push(audited[index].job.name)
+  }
+
   var text = ""
   for finding, sharing in names {
     text.add("For {sharing.join(", ")}:\n")

@@ -2,8 +2,9 @@
 part proofs/room
 
 import big { Integer }
-import ./cycles { Cycle, Factored, Usage }
+import ./cycles { Cycle, Factored }
 import ./generator { Generator, Position }
+import ./jobs { Usage }
 import ./periods
 import ./places { Place }
 import ./whole

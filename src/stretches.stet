@@ -2,8 +2,8 @@
 part proofs/stretches
 
 import big { Integer }
-import ./cycles { Usage }
 import ./generator { Generator, Position }
+import ./jobs { Usage }
 import ./room { Room, Run }
 import ./whole
 
