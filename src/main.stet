@@ -3,17 +3,12 @@ import big { Integer }
 import cli
 import io
 import system
-import ./cycles { Cycle, Factored }
-import ./extremes
 import ./generator { Generator }
 import ./input { BadInput, read_count, read_number, read_seed, value_of }
 import ./job_syntax
-import ./jobs { Job }
-import ./overlaps
-import ./places
 import ./plan_report
+import ./planning { Request }
 import ./report
-import ./room { Room }
 import ./stretches
 import ./whole
 
@@ -57,7 +52,7 @@ Space is cli.Cli {
 }
 
 // The ways that a run can fail once its input has been read. Each holds the message for the user.
-type Failure = refused(Text) | unchecked(Text) | write_failed(Text)
+type Failure = refused(Text) | write_failed(Text)
 
 // The generator has the constants that were typed, each in its own place.
 spec fn is_as_typed(generator: Generator, options: Options) -> Bool {
@@ -78,6 +73,29 @@ fn read_generator(options: Options) -> Generator {
   increment = read_number("the increment", options.increment)
   modulus = read_number("the modulus", options.modulus)
   Generator.new(multiplier, increment, modulus) catch e { fail BadInput(e.message) }
+}
+
+// The request has the numbers that were typed, each in its own place.
+spec fn is_requested(request: Request, options: Space) -> Bool {
+  is_count_of(request.jobs, options.jobs)
+    and value_of(options.draws) == request.draws
+    and is_count_of(request.spares, options.spare)
+    and match options.seed {
+      some(typed) => request.seed is not none and value_of(typed) == request.seed
+      none => request.seed is none
+    }
+}
+
+fn read_request(kept: [Text], options: Space) -> Request {
+  claim if succeeds { result.is_valid() and is_requested(result, options) }
+
+  Request {
+    jobs: read_job_count(options.jobs),
+    draws: read_count("--draws", options.draws),
+    seed: if options.seed is some(text) { read_seed("--seed", text) } else { none },
+    spares: read_spare_count(options.spare),
+    kept: job_syntax.read_kept(kept),
+  }
 }
 
 // Each job gets a line of output, so there's no use for more than an Int can count.
@@ -108,101 +126,26 @@ fn run_report(generator: Generator, seeds: [Text], options: Report) {
   print(add => add(report.text(generator, jobs, draws)))
 }
 
-fn find_room(factored: Factored, cycle: Cycle, kept: [Job]) -> Room {
-  proved require every job in kept { job.draws is not none }
-  proved require cycle.generator == factored.generator
+fn run_space(generator: Generator, request: Request) {
+  proved require request.is_valid()
 
-  // Each kept job is avoided with its own seed and count.
-  claim if succeeds {
-    result.cycle == cycle
-      and result.kept.size == kept.size
-      and every index, job in kept { result.kept[index].is_of(job, factored.generator) }
+  // What's printed is a plan for this request, or a refusal that it deserves.
+  claim before plan_report.write(grant, _) { grant.answers(generator, request) }
+  claim before plan_report.write(grant, _) {
+    stretches.plan(grant.plan.room, request.jobs, request.draws) == grant.plan
   }
 
-  claim if succeeds {
-    every job in result.kept { places.is_within_limit(job.cycle) }
-  }
-
-  claim if fails { fails :unchecked(_) }
-
-  usages = kept.map(job => job.usage(factored.cycle(job.seed)) else panic("a kept job has a count"))
-  Room.new(factored, cycle, usages) catch e {
-    fail Failure.unchecked(
-      "refused: can't check {kept[e.job].name}, since its period has a prime factor above 10^13"
-    )
-  }
-}
-
-// These are the jobs and the draws that were asked for, on the given seed's cycle or the longest.
-spec fn is_requested(options: Space, cycle: Cycle, jobs: Int, draws: Integer) -> Bool {
-  is_count_of(jobs, options.jobs)
-    and value_of(options.draws) == draws
-    and if options.seed is some(typed) {
-      is_remainder_of(cycle.generator, cycle.seed, typed)
-    } else {
-      extremes.is_longest(cycle)
-    }
-}
-
-fn run_space(generator: Generator, kept: [Text], options: Space) {
-  claim before plan_report.write(plan, spares, _, _) {
-    plan.room.cycle.generator == generator
-      and is_requested(options, plan.room.cycle, plan.jobs, plan.draws)
-      and is_count_of(spares, options.spare)
-  }
-
-  // The plan is the one that the jobs alone would get, so spares change no seed or safe draws.
-  claim before plan_report.write(plan, _, _, _) {
-    stretches.plan(plan.room, plan.jobs, plan.draws) == plan
-  }
-
-  // A plan that gives no warning has no kept jobs that share a value.
-  claim before plan_report.write(plan, _, kept_overlaps, _) {
-    if every overlap in kept_overlaps { overlap is none } { overlaps.are_apart(plan.room.kept) }
-  }
-
-  // Each kept job's warning is the one that a report of the kept jobs would give.
-  claim before plan_report.write(plan, _, kept_overlaps, _) {
-    kept_overlaps.size == plan.room.kept.size and every own, overlap in kept_overlaps {
-      overlaps.is_first_overlap(plan.room.kept, own, overlap)
-    }
-  }
-
-  // A request that fits is never refused. With no seed and no kept jobs, that's one that fits any
-  // cycle at all.
-  claim before plan_report.refusal(room, jobs, draws, _) {
-    room.cycle.generator == generator
-      and is_requested(options, room.cycle, jobs, draws)
-      and not room.fits(jobs, draws.value())
-  }
-
-  // Spares are refused only if the plan has no room for that many.
-  claim before plan_report.spare_refusal(plan) {
-    plan.room.cycle.generator == generator
-      and is_requested(options, plan.room.cycle, plan.jobs, plan.draws)
-      and value_of(options.spare) is some(spares)
-      and spares.value() > plan.spares_that_fit()
-  }
-
-  claim if fails :refused(_) {
-    plan_report.refusal called or plan_report.spare_refusal called
+  claim before plan_report.explain(refusal, asked) {
+    asked == request and refusal.is_justified(generator, request)
   }
 
   claim if succeeds { plan_report.write called }
+  claim if fails :refused(_) { plan_report.explain called }
 
-  jobs = read_job_count(options.jobs)
-  draws = read_count("--draws", options.draws)
-  seed = if options.seed is some(text) { read_seed("--seed", text) } else { none }
-  spares = read_spare_count(options.spare)
-  kept_jobs = job_syntax.read_kept(kept)
-  factored = Factored.new(generator)
-  cycle = if seed is some(given) { factored.cycle(given) } else { extremes.longest(factored) }
-  room = find_room(factored, cycle, kept_jobs)
-  plan = stretches.plan(room, jobs, draws)
-    else fail Failure.refused(plan_report.refusal(room, jobs, draws, spares))
-  if not plan.has_room_for(spares) { fail Failure.refused(plan_report.spare_refusal(plan)) }
-  kept_overlaps = overlaps.among(factored, room.kept)
-  print(add => plan_report.write(plan, spares, kept_overlaps, add))
+  match planning.answer(generator, request) {
+    :granted(grant) => print(add => plan_report.write(grant, add))
+    :refused(refusal) => fail Failure.refused(plan_report.explain(refusal, request))
+  }
 }
 
 fn print(write: fn(fn([u8]) fails io.Error) fails io.Error) {
@@ -217,12 +160,16 @@ fn print_help(lines: [LogLine]) {
 
 fn run(options: Options) {
   claim before run_report(generator, _, _) { is_as_typed(generator, options) }
-  claim before run_space(generator, _, _) { is_as_typed(generator, options) }
+  claim before run_space(generator, request) {
+    is_as_typed(generator, options)
+      and options.command is :space(_, space_options)
+      and is_requested(request, space_options)
+  }
 
   generator = read_generator(options)
   match options.command {
     :report(seeds, report_options) => run_report(generator, seeds, report_options)
-    :space(kept, space_options) => run_space(generator, kept, space_options)
+    :space(kept, space_options) => run_space(generator, read_request(kept, space_options))
   }
 }
 
@@ -233,7 +180,7 @@ fn report_error(exit_code: u8, message: Str) -> u8 {
 
 fn report_failure(failure: Failure) -> u8 {
   match failure {
-    :refused(message) | :unchecked(message) => report_error(1, message)
+    :refused(message) => report_error(1, message)
     :write_failed(message) => report_error(3, message)
   }
 }

@@ -96,18 +96,43 @@ pub spec fn is_first_overlap(jobs: [Usage], own: Int, overlap: Shared?) -> Bool 
   }
 }
 
-// Gives just each job's overlap, for jobs that can all be checked.
-pub fn among(factored: Factored, jobs: [Usage]) -> List<Shared?> {
+// The first value that this job shares.
+pub data Overlap { job: Int, shared: Shared }
+
+// Each job that shares a value is listed once, in order, with its first overlap.
+pub spec fn are_overlaps_of(jobs: [Usage], listed: [Overlap]) -> Bool {
+  every overlap in listed { is_first_overlap(jobs, overlap.job, overlap.shared) }
+    and every later in 1..listed.size { listed[later - 1].job < listed[later].job }
+    and every own in 0..jobs.size {
+      is_first_overlap(jobs, own, none) or any overlap in listed { overlap.job == own }
+    }
+}
+
+// Lists just the overlaps, for jobs that can all be checked.
+pub fn among(factored: Factored, jobs: [Usage]) -> List<Overlap> {
   proved require every job in jobs {
     job.cycle.generator == factored.generator and places.is_within_limit(job.cycle)
   }
 
-  claim result.size == jobs.size
-  claim every own, overlap in result { is_first_overlap(jobs, own, overlap) }
+  claim are_overlaps_of(jobs, result)
 
   // One job has none to overlap, so it isn't worth locating.
-  if jobs.size == 1 { return [none] }
-  find(factored, jobs).map(found => (found else panic("each job can be checked")).overlap)
+  if jobs.size == 1 { return [] }
+  var listed = List<Overlap>()
+  for job, found in find(factored, jobs) {
+    invariant every overlap in listed {
+      overlap.job < job and is_first_overlap(jobs, overlap.job, overlap.shared)
+    }
+
+    invariant every own in 0..job {
+      is_first_overlap(jobs, own, none) or any overlap in listed { overlap.job == own }
+    }
+
+    finding = found else panic("each job can be checked")
+    if finding.overlap is some(shared) { listed.push(Overlap { job, shared }) }
+  }
+
+  listed
 }
 
 fn finding_for(jobs: [Usage], own: Int, first: Shared?) -> Finding {

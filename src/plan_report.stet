@@ -1,7 +1,8 @@
 // Puts a plan of stretches, or its refusal, into words.
 import big { Integer }
 import ./numbers { with_commas }
-import ./overlaps { Shared }
+import ./overlaps { Overlap }
+import ./planning { Grant, Refusal, Request }
 import ./room { Room }
 import ./stretches { Plan }
 import ./whole
@@ -9,12 +10,11 @@ import ./whole
 const seeds_per_piece = 4096
 
 // Passes on the text a piece at a time, so that memory doesn't grow with the number of seeds.
-pub fn write<E>(plan: Plan, spares: Int, kept_overlaps: [Shared?], add: fn([u8]) fails E) {
-  proved require plan.has_room_for(spares)
-
+pub fn write<E>(grant: Grant, add: fn([u8]) fails E) {
+  (plan, kept) = (grant.plan, grant.plan.room.kept)
   add("Generator: {plan.room.cycle.generator.formula()}\n")
   add("Cycle: {with_commas(plan.room.cycle.period)}, from seed {plan.room.cycle.seed}\n")
-  if not plan.room.kept.is_empty() {
+  if not kept.is_empty() {
     add("Free of kept jobs: {with_commas(plan.room.free_values())}\n")
   }
 
@@ -24,17 +24,16 @@ pub fn write<E>(plan: Plan, spares: Int, kept_overlaps: [Shared?], add: fn([u8])
     add("CROWDED: the jobs may draw related values in step. To avoid it, keep --draws to {fewer}\n")
   }
 
-  for own, overlap in kept_overlaps {
-    shared = overlap else continue
+  for Overlap { job, shared } in grant.kept_overlaps {
     add(
-      "KEPT JOBS OVERLAP: draw {with_commas(shared.draw)} of {plan.room.kept[own].name} "
-        + "is draw {with_commas(shared.other_draw)} of {plan.room.kept[shared.other].name}\n"
+      "KEPT JOBS OVERLAP: draw {with_commas(shared.draw)} of {kept[job].name} "
+        + "is draw {with_commas(shared.other_draw)} of {kept[shared.other].name}\n"
     )
   }
 
   write_table("job", plan.jobs, (first, end) => plan.seeds(first, end), add)
-  if spares > 0 {
-    write_table("spare", spares, (first, end) => plan.spare_seeds(first, end), add)
+  if grant.spares > 0 {
+    write_table("spare", grant.spares, (first, end) => plan.spare_seeds(first, end), add)
   }
 }
 
@@ -53,24 +52,37 @@ fn write_table<E>(
   }
 }
 
-pub fn spare_refusal(plan: Plan) -> Text {
+pub fn explain(refusal: Refusal, request: Request) -> Text {
+  proved require request.jobs >= 1
+
+  reason = match refusal {
+    :unchecked(job) => "can't check {job.name}, since its period has a prime factor above 10^13"
+    :jobs_dont_fit(room) => why_jobs_dont_fit(room, request)
+    :spares_dont_fit(plan) => why_spares_dont_fit(plan)
+  }
+
+  "refused: {reason}"
+}
+
+fn why_spares_dont_fit(plan: Plan) -> Text {
   owner = if plan.room.runs is none { "job 1" } else { "a kept job" }
   most = plan.most_spares()
-  "refused: spare {most.add_int(1)} would draw the same values as {owner}. "
+  "spare {most.add_int(1)} would draw the same values as {owner}. "
     + "The most that --spare can be is {most}"
 }
 
-pub fn refusal(room: Room, jobs: Int, draws: Integer, spares: Int) -> Text {
-  proved require jobs >= 1
+fn why_jobs_dont_fit(room: Room, request: Request) -> Text {
+  proved require request.jobs >= 1
 
-  cycle = room.cycle
+  (cycle, jobs, spares) = (room.cycle, request.jobs, request.spares)
   if room.runs is none {
-    return "refused: the request needs {with_commas(draws.mul_int(jobs))} values, but the cycle from seed "
+    needed = request.draws.mul_int(jobs)
+    return "the request needs {with_commas(needed)} values, but the cycle from seed "
       + "{cycle.seed} has only {with_commas(cycle.period)}. "
       + (advice(room, jobs, spares) else "There are more jobs than values")
   }
 
-  "refused: kept jobs are in the way, and the request doesn't fit between them on the cycle "
+  "kept jobs are in the way, and the request doesn't fit between them on the cycle "
     + "from seed {cycle.seed}. "
     + (advice(room, jobs, spares) else "There's no room for even one draw each")
 }

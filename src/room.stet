@@ -81,13 +81,14 @@ pub spec fn Room.fits(self, jobs: Int, length: Int) -> Bool {
   length <= 0 or jobs <= runs.sum(run => run.length.value().floor_div(length))
 }
 
-// The kept job at this index can't be located.
-pub data Unchecked { job: Int }
+// This kept job can't be located.
+pub data Unchecked { job: Usage }
 
 pub fn Room.new(factored: Factored, cycle: Cycle, kept: [Usage]) -> Room {
   proved require cycle.generator == factored.generator
   proved require every job in kept { job.cycle.generator == factored.generator }
   claim fails == any job in kept { not places.is_within_limit(job.cycle) }
+  claim if fails Unchecked { job } { kept.has(job) and not places.is_within_limit(job.cycle) }
   claim if succeeds { result.cycle == cycle and result.kept == kept }
 
   if kept.is_empty() { return Room { cycle, kept, runs: none } }
@@ -96,7 +97,7 @@ pub fn Room.new(factored: Factored, cycle: Cycle, kept: [Usage]) -> Room {
   for index, job in kept {
     invariant are_arcs_of(cycle, kept[..index], arcs)
 
-    place = located[index] else fail Unchecked { job: index }
+    place = located[index] else fail Unchecked { job }
     found = arc_on(cycle, located[kept.size], job, place)
     proof arc_is_exact(cycle, kept, located, index, place, found)
     if found is some(arc) { arcs.push(arc) }

@@ -49,10 +49,8 @@ test "agrees with a walk, around short jobs" (seed: u8, kept: List<ToyJob>) {
 test "only a kept job has to be within the limit, and not the cycle" {
   factored = Factored.new(written("4294957665", "0", "18446702708879523839"))
   (long, still) = (factored.cycle(number("1")), factored.cycle(number("0")))
-  kept = [
-    Usage { name: "still", cycle: still, draws: number("5") },
-    Usage { name: "long", cycle: long, draws: number("5") },
-  ]
-  expect Room.new(factored, long, kept[..1]).free_values() == long.period
-  expect Room.new(factored, still, kept) fails Unchecked { job: 1 }
+  still_job = Usage { name: "still", cycle: still, draws: number("5") }
+  long_job = Usage { name: "long", cycle: long, draws: number("5") }
+  expect Room.new(factored, long, [still_job]).free_values() == long.period
+  expect Room.new(factored, still, [still_job, long_job]) fails Unchecked { job: long_job }
 }
