@@ -1,5 +1,4 @@
 // Puts a plan of stretches, or its refusal, into words.
-import big { Integer }
 import ./numbers { with_commas }
 import ./overlaps { Overlap }
 import ./planning { Grant, Refusal, Request }
@@ -31,23 +30,18 @@ pub fn write<E>(grant: Grant, add: fn([u8]) fails E) {
     )
   }
 
-  write_table("job", plan.jobs, (first, end) => plan.seeds(first, end), add)
-  if grant.spares > 0 {
-    write_table("spare", grant.spares, (first, end) => plan.spare_seeds(first, end), add)
-  }
+  write_table("job", plan, 0, plan.jobs, add)
+  if grant.spares > 0 { write_table("spare", plan, plan.jobs, grant.spares, add) }
 }
 
-fn write_table<E>(
-  heading: Str,
-  rows: Int,
-  seeds_in: fn(Int, Int) -> List<Integer>,
-  add: fn([u8]) fails E,
-) {
+// Lists the seeds of `rows` stretches, and numbers them from 1.
+fn write_table<E>(heading: Str, plan: Plan, first_stretch: i128, rows: Int, add: fn([u8]) fails E) {
   width = max(heading.size, "{rows}".size)
   add("\n{heading.pad_start(width)}  seed\n")
-  for first in 0..rows by seeds_per_piece {
-    for index, seed in seeds_in(first, first + min(seeds_per_piece, rows - first)) {
-      add("{"{first + index + 1}".pad_start(width)}  {seed}\n")
+  for done in 0..rows by seeds_per_piece {
+    first = first_stretch + done
+    for index, seed in plan.seeds(first, first + min(seeds_per_piece, rows - done)) {
+      add("{"{done + index + 1}".pad_start(width)}  {seed}\n")
     }
   }
 }

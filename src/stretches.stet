@@ -1,4 +1,8 @@
 // Shares out a cycle among jobs, so that none draws the same value as another, or as a kept job.
+//
+// Stretches are numbered from 0. The jobs have the first ones, and the spares have those that
+// follow, as further jobs of the last block. The code comes first here, and then what's proved of
+// it.
 part proofs/stretches
 
 import big { Integer }
@@ -7,8 +11,7 @@ import ./jobs { Usage }
 import ./room { Room, Run }
 import ./whole
 
-// Each job's stretch has `spacing` values, and its seed is on the cycle, so no job draws from the
-// lead-in.
+// Each stretch has `spacing` values, and its seed is on the cycle, so none draws from the lead-in.
 pub type Plan {
   pub readonly room: Room,
   pub readonly jobs: Int,
@@ -24,179 +27,6 @@ pub type Plan {
 // The jobs in `first_job..end_job` have their stretches side by side, going on or back from the
 // value that's `edge` steps after the cycle's seed.
 data Block { first_job: Int, end_job: Int, edge: Integer, goes_back: Bool }
-
-// How many stretches a job's seed is after the edge.
-fn Block.offset(self, job: Int) -> Int {
-  if @goes_back { @first_job - job - 1 } else { job - @first_job }
-}
-
-// Jobs are numbered from 0.
-pub spec fn Plan.seed_of(self, job: Int) -> Int { @room.cycle.draw(steps_to(self, job)) }
-
-// No value is drawn twice, by one job or by two, even if each job runs on for the whole spacing.
-// A job's first draw is the value after its seed.
-pub proof fn no_value_is_drawn_twice(plan: Plan, job: Int, draw: Int, other: Int, other_draw: Int) {
-  require 0 <= job < plan.jobs, 1 <= draw <= plan.spacing.value()
-  require 0 <= other < plan.jobs, 1 <= other_draw <= plan.spacing.value()
-  require job != other or draw != other_draw
-  claim plan.room.cycle.generator.after(plan.seed_of(job), draw)
-    != plan.room.cycle.generator.after(plan.seed_of(other), other_draw)
-
-  stretch_is_in_room(plan, job, draw)
-  stretch_is_in_room(plan, other, other_draw)
-  stretches_are_apart(plan, job, other)
-  plan.room.cycle.draws_match(steps_to(plan, job) + draw, steps_to(plan, other) + other_draw)
-}
-
-// Nor does any job draw a value that a kept job does.
-pub proof fn kept_values_are_avoided(plan: Plan, job: Int, draw: Int, kept: Usage) {
-  require 0 <= job < plan.jobs, 1 <= draw <= plan.spacing.value(), plan.room.kept.has(kept)
-  claim not kept.takes(plan.room.cycle.generator.after(plan.seed_of(job), draw))
-
-  stretch_is_in_room(plan, job, draw)
-}
-
-// The proofs below show that this many spares are safe, and that one more isn't.
-pub spec fn Plan.spares_that_fit(self) -> Int {
-  block = @blocks.last() else return 0
-  last_run_length(@room, @blocks).floor_div(@spacing.value()) - (@jobs - block.first_job)
-}
-
-// Spares are numbered from 0 too.
-pub spec fn Plan.spare_of(self, spare: Int) -> Int { @room.cycle.draw(steps_to_spare(self, spare)) }
-
-// Each spare is the safe draws on from the seed before it, or back if kept jobs are in the way.
-pub proof fn spares_carry_on(plan: Plan, spare: Int) {
-  spec previous = if spare == 0 { plan.seed_of(plan.jobs - 1) } else { plan.spare_of(spare - 1) }
-
-  require 0 <= spare < plan.spares_that_fit()
-
-  claim if plan.room.runs is none {
-    plan.room.cycle.generator.after(previous, plan.spacing.value()) == plan.spare_of(spare)
-  } else {
-    plan.room.cycle.generator.after(plan.spare_of(spare), plan.spacing.value()) == previous
-  }
-
-  cycle = plan.room.cycle
-  spare_is_in_room(plan, spare)
-  seed_in_block(plan, plan.blocks.size - 1, plan.jobs - 1)
-  cycle.generator.steps_add(
-    cycle.seed.value(),
-    steps_to_spare(plan, spare - 1),
-    plan.spacing.value(),
-  )
-  cycle.generator.steps_add(cycle.seed.value(), steps_to_spare(plan, spare), plan.spacing.value())
-}
-
-// A spare that's granted never draws a value that a job does,
-pub proof fn spares_avoid_jobs(plan: Plan, spare: Int, draw: Int, job: Int, job_draw: Int) {
-  require 0 <= spare < plan.spares_that_fit(), 1 <= draw <= plan.spacing.value()
-  require 0 <= job < plan.jobs, 1 <= job_draw <= plan.spacing.value()
-  claim plan.room.cycle.generator.after(plan.spare_of(spare), draw)
-    != plan.room.cycle.generator.after(plan.seed_of(job), job_draw)
-
-  spare_draw_is_free(plan, spare, draw)
-  stretch_is_in_room(plan, job, job_draw)
-  spare_is_apart(plan, spare, job)
-  plan.room.cycle.draws_match(steps_to_spare(plan, spare) + draw, steps_to(plan, job) + job_draw)
-}
-
-// or that it or another spare has drawn,
-pub proof fn spares_never_repeat(plan: Plan, spare: Int, draw: Int, other: Int, other_draw: Int) {
-  require 0 <= spare < plan.spares_that_fit(), 1 <= draw <= plan.spacing.value()
-  require 0 <= other < plan.spares_that_fit(), 1 <= other_draw <= plan.spacing.value()
-  require spare != other or draw != other_draw
-  claim plan.room.cycle.generator.after(plan.spare_of(spare), draw)
-    != plan.room.cycle.generator.after(plan.spare_of(other), other_draw)
-
-  spare_draw_is_free(plan, spare, draw)
-  spare_draw_is_free(plan, other, other_draw)
-  spares_are_apart(plan, spare, other)
-  plan.room.cycle.draws_match(
-    steps_to_spare(plan, spare) + draw,
-    steps_to_spare(plan, other) + other_draw,
-  )
-}
-
-// or that a kept job draws.
-pub proof fn spares_avoid_kept_values(plan: Plan, spare: Int, draw: Int, kept: Usage) {
-  require 0 <= spare < plan.spares_that_fit(), 1 <= draw <= plan.spacing.value()
-  require plan.room.kept.has(kept)
-  claim not kept.takes(plan.room.cycle.generator.after(plan.spare_of(spare), draw))
-
-  spare_draw_is_free(plan, spare, draw)
-}
-
-// No spare is refused needlessly: the stretch after the last one has the first job's first draw, or
-// a kept job's value.
-pub proof fn one_more_spare_overlaps(plan: Plan) {
-  spec cycle = plan.room.cycle
-  spec steps = steps_to_spare(plan, plan.spares_that_fit())
-
-  claim any draw in 1..=plan.spacing.value() {
-    if plan.room.runs is none {
-      cycle.draw(steps + draw) == cycle.generator.after(plan.seed_of(0), 1)
-    } else {
-      room.is_taken(cycle, plan.room.kept, steps + draw)
-    }
-  }
-
-  if plan.room.runs is some(runs) {
-    // The stretch reaches back to the kept value that comes just before the run.
-    prove 1 <= runs[plan.blocks.size - 1].before() - steps <= plan.spacing.value()
-  } else {
-    // The stretch goes on into the second lap.
-    draw = cycle.lead_in + cycle.period.value() + 1 - steps
-    cycle.draws_match(cycle.lead_in + 1, steps + draw)
-  }
-}
-
-// A plan is crowded just when several jobs, or one that kept jobs are in the way of, ask for more
-// than the safe draws of `--draws 1`, and then that's the number that it advises.
-pub proof fn crowding_is_exact(room: Room, jobs: Int, draws: Integer) {
-  require jobs >= 1, draws.value() >= 1
-  claim if plan(room, jobs, draws) is some(asked) {
-    plan(room, jobs, whole.of(1)) is some(for_one)
-      and if (jobs >= 2 or room.runs is not none) and draws.value() > for_one.spacing.value() {
-        asked.draws_to_avoid_crowding() == for_one.spacing
-      } else {
-        asked.draws_to_avoid_crowding() is none
-      }
-  }
-}
-
-// Jobs that could have been crowded, but get no warning, have just the seeds that `--draws 1` would
-// get.
-pub proof fn unwarned_seeds_are_roomy(room: Room, jobs: Int, draws: Integer, job: Int) {
-  require jobs >= 2 or room.runs is not none, draws.value() >= 1, 0 <= job < jobs
-  claim if plan(room, jobs, draws) is some(asked) and asked.draws_to_avoid_crowding() is none {
-    plan(room, jobs, whole.of(1)) is some(for_one) and asked.seed_of(job) == for_one.seed_of(job)
-  }
-}
-
-// Asking for the draws that a crowded plan advises is always granted, and never crowded.
-pub proof fn advice_avoids_crowding(room: Room, jobs: Int, draws: Integer) {
-  require jobs >= 1, draws.value() >= 1
-  claim if plan(room, jobs, draws)?.draws_to_avoid_crowding() is some(fewer) {
-    plan(room, jobs, fewer) is some(advised) and advised.draws_to_avoid_crowding() is none
-  }
-}
-
-// It leaves room for as many spares, too.
-pub proof fn advice_keeps_spares(room: Room, jobs: Int, draws: Integer) {
-  require jobs >= 1, draws.value() >= 1
-  claim if plan(room, jobs, draws) is some(asked)
-      and asked.draws_to_avoid_crowding() is some(fewer) {
-    plan(room, jobs, fewer) is some(advised)
-      and advised.spares_that_fit() >= asked.spares_that_fit()
-  }
-
-  if plan(room, jobs, draws) is some(asked)
-      and asked.draws_to_avoid_crowding() is some(fewer)
-      and plan(room, jobs, fewer) is some(advised) {
-    shorter_leaves_more(asked, advised)
-  }
-}
 
 // Returns none if the request is too large.
 pub fn plan(room: Room, jobs: Int, draws: Integer) -> Plan? {
@@ -282,33 +112,41 @@ fn choose_spacing(draws: Integer, widest: Integer, period: Integer) -> Integer {
   least
 }
 
-// Returns the seeds of the jobs in `first..end`, so that a long plan can be printed in pieces.
-pub fn Plan.seeds(self, first: Int, end: Int) -> List<Integer> {
-  require 0 <= first <= end <= @jobs
+// Returns the seeds of the stretches in `first..end`, so that a long plan can be printed in pieces.
+// Jobs and spares may number 2^63 or more between them, which is too many for an Int.
+pub fn Plan.seeds(self, first: i128, end: i128) -> List<Integer> {
+  require 0 <= first <= end, @has_room_for(end - @jobs)
   claim result.size == end - first
   claim every index, seed in result { seed.value() == @seed_of(first + index) }
 
   (cycle, generator) = (@room.cycle, @room.cycle.generator)
   var seeds = List<Integer>()
   for index, block in @blocks {
-    invariant seeds.size == first_job_of(@blocks, index).clamp(first, end) - first
+    invariant seeds.size == first_stretch_of(self, index).clamp(first, end) - first
 
-    (from, to) = (max(first, block.first_job), min(end, block.end_job))
+    from = max(first, i128(block.first_job))
+    to = if index == @blocks.size - 1 { end } else { min(end, i128(block.end_job)) }
     if from >= to { continue }
 
     stride = @stride(block)
     proof seed_in_block(self, index, from)
-    var seed = generator.jump(cycle.seed, block.edge.add(@spacing.mul_int(block.offset(from))))
-    for job in from..to {
-      invariant seeds.size == job - first and (job == to or seed.value() == @seed_of(job))
+    var seed = generator.jump(cycle.seed, block.edge.add(@spacing.mul(block.offset(from))))
+    for stretch in from..to {
+      invariant seeds.size == stretch - first
+        and (stretch == to or seed.value() == @seed_of(stretch))
 
       seeds.push(seed)
       seed = stride.next(seed)
-      proof next_seed(self, index, job)
+      proof next_seed(self, index, stretch)
     }
   }
 
   seeds
+}
+
+// How many spacings a stretch's seed is after the edge.
+fn Block.offset(self, stretch: i128) -> Integer {
+  Integer.from_i128(if @goes_back { @first_job - stretch - 1 } else { stretch - @first_job })
 }
 
 // Leaps from one of the block's seeds to the next. Going back is the same as going on round the
@@ -328,33 +166,142 @@ pub fn Plan.most_spares(self) -> Integer {
   whole.quotient(length, @spacing).sub_int(@jobs - @blocks[last].first_job)
 }
 
-pub fn Plan.has_room_for(self, spares: Int) -> Bool {
+pub fn Plan.has_room_for(self, spares: i128) -> Bool {
   claim result == (spares <= @spares_that_fit())
 
-  not whole.is_less(@most_spares(), whole.of(spares))
+  not whole.is_less(@most_spares(), Integer.from_i128(spares))
 }
 
-// Returns the seeds of the spares in `first..end`, which are numbered from 0.
-pub fn Plan.spare_seeds(self, first: Int, end: Int) -> List<Integer> {
-  require 0 <= first <= end, @has_room_for(end)
-  claim result.size == end - first
-  claim every index, seed in result { seed.value() == @spare_of(first + index) }
+// The proofs below show that this many spares are safe, and that one more isn't.
+pub spec fn Plan.spares_that_fit(self) -> Int {
+  block = @blocks.last() else return 0
+  last_run_length(@room, @blocks).floor_div(@spacing.value()) - (@jobs - block.first_job)
+}
 
-  (cycle, block) = (@room.cycle, @blocks[@blocks.size - 1])
-  stride = @stride(block)
+// The stretch is a job's, or that of a spare that fits.
+pub spec fn Plan.has(self, stretch: Int) -> Bool {
+  claim if 0 <= stretch < @jobs { result }
 
-  // This starts from the seed before the first one, which may be the last job's.
-  offset = whole.of(block.offset(@jobs - 1)).add_int(if block.goes_back { -first } else { first })
-  proof spare_is_in_room(self, first - 1)
-  var seed = cycle.generator.jump(cycle.seed, block.edge.add(@spacing.mul(offset)))
-  var seeds = List<Integer>()
-  for spare in first..end {
-    invariant seeds.size == spare - first and seed.value() == @spare_of(spare - 1)
+  0 <= stretch < @jobs + @spares_that_fit()
+}
 
-    proof next_spare(self, spare)
-    seed = stride.next(seed)
-    seeds.push(seed)
+pub spec fn Plan.seed_of(self, stretch: Int) -> Int { @room.cycle.draw(steps_to(self, stretch)) }
+
+// No value is drawn twice, by one job or spare or by two, even if each runs on for the whole
+// spacing. The first draw is the value after the seed.
+pub proof fn no_value_is_drawn_twice(
+  plan: Plan,
+  stretch: Int,
+  draw: Int,
+  other: Int,
+  other_draw: Int,
+) {
+  require plan.has(stretch), 1 <= draw <= plan.spacing.value()
+  require plan.has(other), 1 <= other_draw <= plan.spacing.value()
+  require stretch != other or draw != other_draw
+  claim plan.room.cycle.generator.after(plan.seed_of(stretch), draw)
+    != plan.room.cycle.generator.after(plan.seed_of(other), other_draw)
+
+  stretch_is_in_room(plan, stretch, draw)
+  stretch_is_in_room(plan, other, other_draw)
+  stretches_are_apart(plan, stretch, other)
+  plan.room.cycle.draws_match(steps_to(plan, stretch) + draw, steps_to(plan, other) + other_draw)
+}
+
+// Nor does any job or spare draw a value that a kept job does.
+pub proof fn kept_values_are_avoided(plan: Plan, stretch: Int, draw: Int, kept: Usage) {
+  require plan.has(stretch), 1 <= draw <= plan.spacing.value(), plan.room.kept.has(kept)
+  claim not kept.takes(plan.room.cycle.generator.after(plan.seed_of(stretch), draw))
+
+  stretch_is_in_room(plan, stretch, draw)
+}
+
+// Each spare is the safe draws on from the seed before it, or back if kept jobs are in the way.
+pub proof fn spares_carry_on(plan: Plan, stretch: Int) {
+  spec cycle = plan.room.cycle
+  spec spacing = plan.spacing.value()
+
+  require stretch >= plan.jobs, plan.has(stretch)
+
+  claim if plan.room.runs is none {
+    cycle.generator.after(plan.seed_of(stretch - 1), spacing) == plan.seed_of(stretch)
+  } else {
+    cycle.generator.after(plan.seed_of(stretch), spacing) == plan.seed_of(stretch - 1)
   }
 
-  seeds
+  seed_in_block(plan, plan.blocks.size - 1, stretch - 1)
+  seed_in_block(plan, plan.blocks.size - 1, stretch)
+  cycle.generator.steps_add(cycle.seed.value(), steps_to(plan, stretch - 1), spacing)
+  cycle.generator.steps_add(cycle.seed.value(), steps_to(plan, stretch), spacing)
+}
+
+// No spare is refused needlessly: the stretch after the last one has the first job's first draw, or
+// a kept job's value.
+pub proof fn one_more_spare_overlaps(plan: Plan) {
+  spec cycle = plan.room.cycle
+  spec steps = steps_to(plan, plan.jobs + plan.spares_that_fit())
+
+  claim any draw in 1..=plan.spacing.value() {
+    if plan.room.runs is none {
+      cycle.draw(steps + draw) == cycle.generator.after(plan.seed_of(0), 1)
+    } else {
+      room.is_taken(cycle, plan.room.kept, steps + draw)
+    }
+  }
+
+  if plan.room.runs is some(runs) {
+    // The stretch reaches back to the kept value that comes just before the run.
+    prove 1 <= runs[plan.blocks.size - 1].before() - steps <= plan.spacing.value()
+  } else {
+    // The stretch goes on into the second lap.
+    draw = cycle.lead_in + cycle.period.value() + 1 - steps
+    cycle.draws_match(cycle.lead_in + 1, steps + draw)
+  }
+}
+
+// A plan is crowded just when several jobs, or one that kept jobs are in the way of, ask for more
+// than the safe draws of `--draws 1`, and then that's the number that it advises.
+pub proof fn crowding_is_exact(room: Room, jobs: Int, draws: Integer) {
+  require jobs >= 1, draws.value() >= 1
+  claim if plan(room, jobs, draws) is some(asked) {
+    plan(room, jobs, whole.of(1)) is some(for_one)
+      and if (jobs >= 2 or room.runs is not none) and draws.value() > for_one.spacing.value() {
+        asked.draws_to_avoid_crowding() == for_one.spacing
+      } else {
+        asked.draws_to_avoid_crowding() is none
+      }
+  }
+}
+
+// Jobs that could have been crowded, but get no warning, have just the seeds that `--draws 1` would
+// get.
+pub proof fn unwarned_seeds_are_roomy(room: Room, jobs: Int, draws: Integer, job: Int) {
+  require jobs >= 2 or room.runs is not none, draws.value() >= 1, 0 <= job < jobs
+  claim if plan(room, jobs, draws) is some(asked) and asked.draws_to_avoid_crowding() is none {
+    plan(room, jobs, whole.of(1)) is some(for_one) and asked.seed_of(job) == for_one.seed_of(job)
+  }
+}
+
+// Asking for the draws that a crowded plan advises is always granted, and never crowded.
+pub proof fn advice_avoids_crowding(room: Room, jobs: Int, draws: Integer) {
+  require jobs >= 1, draws.value() >= 1
+  claim if plan(room, jobs, draws)?.draws_to_avoid_crowding() is some(fewer) {
+    plan(room, jobs, fewer) is some(advised) and advised.draws_to_avoid_crowding() is none
+  }
+}
+
+// It leaves room for as many spares, too.
+pub proof fn advice_keeps_spares(room: Room, jobs: Int, draws: Integer) {
+  require jobs >= 1, draws.value() >= 1
+  claim if plan(room, jobs, draws) is some(asked)
+      and asked.draws_to_avoid_crowding() is some(fewer) {
+    plan(room, jobs, fewer) is some(advised)
+      and advised.spares_that_fit() >= asked.spares_that_fit()
+  }
+
+  if plan(room, jobs, draws) is some(asked)
+      and asked.draws_to_avoid_crowding() is some(fewer)
+      and plan(room, jobs, fewer) is some(advised) {
+    shorter_leaves_more(asked, advised)
+  }
 }

@@ -108,11 +108,15 @@ fn expect_spares_as_walked(toy: Toy, jobs: Int, kept: [ToyJob]) {
   most = small(room.share(jobs))
   for asked in [1, most * 3 / 4, most].filter(draws => 1 <= draws <= most) {
     granted = plan(room, jobs, whole.of(asked)) else panic("it fits")
-    walked = walked_spares(toy, short, granted.seeds(0, jobs).map(small), small(granted.spacing))
+    seeds = granted.seeds(0, jobs).map(small)
+    walked = walked_spares(toy, short, seeds, small(granted.spacing))
     expect granted.has_room_for(walked.size) and not granted.has_room_for(walked.size + 1)
     for first in 0..=walked.size {
-      expect granted.spare_seeds(first, walked.size).map(small) == walked[first..]
+      expect granted.seeds(jobs + first, jobs + walked.size).map(small) == walked[first..]
     }
+
+    // One piece may hold both jobs and spares.
+    expect granted.seeds(0, jobs + walked.size).map(small) == seeds + walked
   }
 }
 
@@ -131,5 +135,6 @@ test "spares agree with a walk, around kept jobs" (seed: u8, jobs: Jobs, kept: L
 test "jobs and spares may number 2^63 or more between them" {
   room = empty_room(written("1", "1", "2^128"), 0)
   granted = plan(room, Int.max_value(), number("1")) else panic("it fits")
-  expect granted.spare_seeds(1, 2) == [granted.spacing.mul(number("2^63"))]
+  second_spare = i128(Int.max_value()) + 1
+  expect granted.seeds(second_spare, second_spare + 1) == [granted.spacing.mul(number("2^63"))]
 }

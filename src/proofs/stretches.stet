@@ -1,13 +1,30 @@
 part of stretches
 
-spec fn Block.steps_to(self, job: Int, spacing: Int) -> Int {
-  @edge.value() + spacing * if @goes_back { @first_job - job - 1 } else { job - @first_job }
+spec fn Block.steps_to(self, stretch: Int, spacing: Int) -> Int {
+  @edge.value() + spacing * if @goes_back { @first_job - stretch - 1 } else { stretch - @first_job }
 }
 
-// How many steps a job's seed is after the cycle's.
-spec fn steps_to(plan: Plan, job: Int) -> Int {
-  index = plan.blocks.find_where(block => block.first_job <= job < block.end_job) else return 0
-  plan.blocks[index].steps_to(job, plan.spacing.value())
+// A stretch that comes after all of the jobs' belongs to the last block.
+spec fn block_of(plan: Plan, stretch: Int) -> Int {
+  plan.blocks.find_where(block => block.first_job <= stretch < block.end_job)
+    else (plan.blocks.size - 1)
+}
+
+// How many steps a stretch's seed is after the cycle's.
+spec fn steps_to(plan: Plan, stretch: Int) -> Int {
+  block = plan.blocks.get(block_of(plan, stretch)) else return 0
+  block.steps_to(stretch, plan.spacing.value())
+}
+
+// The last block ends where its spares do.
+spec fn first_stretch_of(plan: Plan, index: Int) -> Int {
+  first_job_of(plan.blocks, index)
+    + if index == plan.blocks.size { plan.spares_that_fit() } else { 0 }
+}
+
+spec fn is_in_block(plan: Plan, index: Int, stretch: Int) -> Bool {
+  0 <= index < plan.blocks.size
+    and first_stretch_of(plan, index) <= stretch < first_stretch_of(plan, index + 1)
 }
 
 spec fn first_job_of(blocks: [Block], index: Int) -> Int {
@@ -47,14 +64,21 @@ spec fn is_layout(room: Room, jobs: Int, spacing: Int, blocks: [Block]) -> Bool 
     }
 }
 
-proof fn seed_in_block(plan: Plan, index: Int, job: Int) {
-  spec steps = steps_to(plan, job)
+// The length of the run that the last block is in. With no kept job in the way, that's the cycle.
+spec fn last_run_length(room: Room, blocks: [Block]) -> Int {
+  runs = room.runs else return room.cycle.period.value()
+  run = runs.get(blocks.size - 1) else return 0
+  run.length.value()
+}
+
+proof fn seed_in_block(plan: Plan, index: Int, stretch: Int) {
+  spec steps = steps_to(plan, stretch)
   spec cycle = plan.room.cycle
 
-  require 0 <= index < plan.blocks.size,
-    plan.blocks[index].first_job <= job < plan.blocks[index].end_job
+  require is_in_block(plan, index, stretch)
 
-  claim steps == plan.blocks[index].steps_to(job, plan.spacing.value()) and steps >= cycle.lead_in
+  claim steps == plan.blocks[index].steps_to(stretch, plan.spacing.value())
+    and steps >= cycle.lead_in
   claim match plan.room.runs {
     none => steps + plan.spacing.value() <= cycle.lead_in + cycle.period.value()
     some(runs) => index < runs.size
@@ -62,75 +86,55 @@ proof fn seed_in_block(plan: Plan, index: Int, job: Int) {
   }
 }
 
-proof fn next_seed(plan: Plan, index: Int, job: Int) {
+proof fn next_seed(plan: Plan, index: Int, stretch: Int) {
   spec cycle = plan.room.cycle
   spec stride = plan.spacing.value()
     * if plan.blocks.get(index) is some(block) and block.goes_back { -1 } else { 1 }
 
-  require 0 <= index < plan.blocks.size,
-    plan.blocks[index].first_job <= job < plan.blocks[index].end_job
+  require is_in_block(plan, index, stretch)
 
-  claim cycle.generator.holds(plan.seed_of(job))
-  claim if job + 1 < plan.blocks[index].end_job {
-    cycle.generator.after(plan.seed_of(job), stride.floor_mod(cycle.period.value()))
-      == plan.seed_of(job + 1)
+  claim cycle.generator.holds(plan.seed_of(stretch))
+  claim if is_in_block(plan, index, stretch + 1) {
+    cycle.generator.after(plan.seed_of(stretch), stride.floor_mod(cycle.period.value()))
+      == plan.seed_of(stretch + 1)
   }
 
-  if job + 1 < plan.blocks[index].end_job {
+  if is_in_block(plan, index, stretch + 1) {
     period = cycle.period.value()
-    steps = steps_to(plan, job)
-    seed_in_block(plan, index, job)
-    seed_in_block(plan, index, job + 1)
-    prove steps_to(plan, job + 1) == steps + stride
+    steps = steps_to(plan, stretch)
+    seed_in_block(plan, index, stretch)
+    seed_in_block(plan, index, stretch + 1)
+    prove steps_to(plan, stretch + 1) == steps + stride
     cycle.generator.steps_add(cycle.seed.value(), steps, stride.floor_mod(period))
     whole.division_is_unique(stride - stride.floor_mod(period), period, stride.floor_div(period), 0)
     cycle.draws_match(steps + stride.floor_mod(period), steps + stride)
   }
 }
 
-proof fn stretch_is_in_room(plan: Plan, job: Int, draw: Int) {
+proof fn stretch_is_in_room(plan: Plan, stretch: Int, draw: Int) {
   spec cycle = plan.room.cycle
-  spec steps = steps_to(plan, job)
+  spec steps = steps_to(plan, stretch)
 
-  require 0 <= job < plan.jobs, 1 <= draw <= plan.spacing.value()
+  require plan.has(stretch), 1 <= draw <= plan.spacing.value()
 
   claim steps >= cycle.lead_in
-    and cycle.generator.after(plan.seed_of(job), draw) == cycle.draw(steps + draw)
+    and cycle.generator.after(plan.seed_of(stretch), draw) == cycle.draw(steps + draw)
   claim not room.is_taken(cycle, plan.room.kept, steps + draw)
 
-  if plan.blocks.find_where(block => block.first_job <= job < block.end_job) is some(index) {
-    seed_in_block(plan, index, job)
-  }
+  seed_in_block(plan, block_of(plan, stretch), stretch)
 }
 
 // Two stretches are separate parts of one lap.
-proof fn stretches_are_apart(plan: Plan, job: Int, other: Int) {
-  spec gap = (steps_to(plan, job) - steps_to(plan, other)).abs()
+proof fn stretches_are_apart(plan: Plan, stretch: Int, other: Int) {
+  spec gap = (steps_to(plan, stretch) - steps_to(plan, other)).abs()
 
-  require 0 <= job < plan.jobs, 0 <= other < plan.jobs
+  require plan.has(stretch), plan.has(other)
 
   claim gap + plan.spacing.value() <= plan.room.cycle.period.value()
-  claim job == other or gap >= plan.spacing.value()
+  claim stretch == other or gap >= plan.spacing.value()
 
-  if plan.blocks.find_where(block => block.first_job <= job < block.end_job) is some(index)
-      and plan.blocks.find_where(block => block.first_job <= other < block.end_job)
-        is some(other_index) {
-    seed_in_block(plan, index, job)
-    seed_in_block(plan, other_index, other)
-  }
-}
-
-// Spares are placed as if they were further jobs of the last block. So spare -1 is the last job.
-spec fn steps_to_spare(plan: Plan, spare: Int) -> Int {
-  block = plan.blocks.last() else return 0
-  block.steps_to(plan.jobs + spare, plan.spacing.value())
-}
-
-// With no kept job in the way, the whole cycle is that run.
-spec fn last_run_length(room: Room, blocks: [Block]) -> Int {
-  runs = room.runs else return room.cycle.period.value()
-  run = runs.get(blocks.size - 1) else return 0
-  run.length.value()
+  seed_in_block(plan, block_of(plan, stretch), stretch)
+  seed_in_block(plan, block_of(plan, other), other)
 }
 
 proof fn shorter_leaves_more(longer: Plan, shorter: Plan) {
@@ -140,75 +144,4 @@ proof fn shorter_leaves_more(longer: Plan, shorter: Plan) {
 
   length = last_run_length(longer.room, longer.blocks)
   prove length.floor_div(shorter.spacing.value()) >= length.floor_div(longer.spacing.value())
-}
-
-proof fn spare_is_in_room(plan: Plan, spare: Int) {
-  spec steps = steps_to_spare(plan, spare)
-  spec cycle = plan.room.cycle
-  spec last = plan.blocks.size - 1
-
-  require -1 <= spare < plan.spares_that_fit()
-
-  claim steps >= cycle.lead_in
-  claim match plan.room.runs {
-    none => steps + plan.spacing.value() <= cycle.lead_in + cycle.period.value()
-    some(runs) => 0 <= last < runs.size
-      and runs[last].before() <= steps <= runs[last].last.value() - plan.spacing.value()
-  }
-}
-
-proof fn next_spare(plan: Plan, spare: Int) {
-  spec cycle = plan.room.cycle
-  spec stride = plan.spacing.value() * if plan.room.runs is none { 1 } else { -1 }
-
-  require 0 <= spare < plan.spares_that_fit()
-
-  claim cycle.generator.holds(plan.spare_of(spare - 1))
-  claim cycle.generator.after(plan.spare_of(spare - 1), stride.floor_mod(cycle.period.value()))
-    == plan.spare_of(spare)
-
-  period = cycle.period.value()
-  steps = steps_to_spare(plan, spare - 1)
-  spare_is_in_room(plan, spare)
-  prove steps_to_spare(plan, spare) == steps + stride
-  cycle.generator.steps_add(cycle.seed.value(), steps, stride.floor_mod(period))
-  whole.division_is_unique(stride - stride.floor_mod(period), period, stride.floor_div(period), 0)
-  cycle.draws_match(steps + stride.floor_mod(period), steps + stride)
-}
-
-proof fn spare_draw_is_free(plan: Plan, spare: Int, draw: Int) {
-  spec cycle = plan.room.cycle
-  spec steps = steps_to_spare(plan, spare)
-
-  require 0 <= spare < plan.spares_that_fit(), 1 <= draw <= plan.spacing.value()
-
-  claim steps >= cycle.lead_in
-    and cycle.generator.after(plan.spare_of(spare), draw) == cycle.draw(steps + draw)
-  claim not room.is_taken(cycle, plan.room.kept, steps + draw)
-
-  spare_is_in_room(plan, spare)
-}
-
-proof fn spare_is_apart(plan: Plan, spare: Int, job: Int) {
-  spec gap = (steps_to_spare(plan, spare) - steps_to(plan, job)).abs()
-
-  require 0 <= spare < plan.spares_that_fit(), 0 <= job < plan.jobs
-
-  claim plan.spacing.value() <= gap <= plan.room.cycle.period.value() - plan.spacing.value()
-
-  spare_is_in_room(plan, spare)
-  if plan.blocks.find_where(block => block.first_job <= job < block.end_job) is some(index) {
-    seed_in_block(plan, index, job)
-  }
-}
-
-proof fn spares_are_apart(plan: Plan, spare: Int, other: Int) {
-  spec gap = (steps_to_spare(plan, spare) - steps_to_spare(plan, other)).abs()
-
-  require 0 <= spare < plan.spares_that_fit(), 0 <= other < plan.spares_that_fit()
-
-  claim gap + plan.spacing.value() <= plan.room.cycle.period.value()
-  claim spare == other or gap >= plan.spacing.value()
-
-  spare_is_in_room(plan, spare)
 }
