@@ -37,23 +37,38 @@ spec fn are_safe_draws(jobs: [Usage], own: Int, safe: Int) -> Bool {
     and (safe == fresh(jobs[own]) or is_shared(jobs, own, safe + 1))
 }
 
-// This names the earliest other job that draws the value, and its first draw of it.
-spec fn is_true(jobs: [Usage], own: Int, shared: Shared) -> Bool {
+// The job's draw has the value of the other job's, which is that job's first draw of it, and is
+// within its count.
+spec fn is_same_value(jobs: [Usage], own: Int, shared: Shared) -> Bool {
   if not (0 <= own < jobs.size and 0 <= shared.other < jobs.size) { return false }
-  (value, other) = (jobs[own].cycle.draw(shared.draw.value()), jobs[shared.other])
+  (other, other_draw) = (jobs[shared.other], shared.other_draw.value())
   shared.other != own
-    and 1 <= shared.other_draw.value() <= min(other.draws.value(), fresh(other))
-    and other.cycle.draw(shared.other_draw.value()) == value
+    and 1 <= other_draw <= min(other.draws.value(), fresh(other))
+    and other.cycle.draw(other_draw) == jobs[own].cycle.draw(shared.draw.value())
+}
+
+// Of the job's draws up to `last`, this is the first that's shared, or none if none is. It names
+// the earliest-listed other job that draws the value.
+pub spec fn is_first_overlap(jobs: [Usage], own: Int, last: Int, overlap: Shared?) -> Bool {
+  if not (0 <= own < jobs.size) { return false }
+  shared = overlap else return every draw in 1..=last { not is_shared(jobs, own, draw) }
+  value = jobs[own].cycle.draw(shared.draw.value())
+  1 <= shared.draw.value() <= last
+    and is_same_value(jobs, own, shared)
+    and every draw in 1..shared.draw.value() { not is_shared(jobs, own, draw) }
     and every earlier in 0..shared.other { earlier == own or not jobs[earlier].takes(value) }
 }
 
+// The one that's reported is the first overlap within the job's own count.
+pub spec fn is_overlap_in_count(jobs: [Usage], own: Int, overlap: Shared?) -> Bool {
+  0 <= own < jobs.size and is_first_overlap(jobs, own, jobs[own].draws.value(), overlap)
+}
+
 pub spec fn is_exact(jobs: [Usage], own: Int, finding: Finding) -> Bool {
-  if not (0 <= own < jobs.size) { return false }
-  (safe, count) = (finding.safe_draws.value(), jobs[own].draws.value())
-  are_safe_draws(jobs, own, safe) and match finding.overlap {
-    none => every draw in 1..=count { not is_shared(jobs, own, draw) }
-    some(shared) => shared.draw.value() == safe + 1 <= count and is_true(jobs, own, shared)
-  }
+  safe = finding.safe_draws.value()
+  are_safe_draws(jobs, own, safe)
+    and is_overlap_in_count(jobs, own, finding.overlap)
+    and if finding.overlap is some(shared) { shared.draw.value() == safe + 1 }
 }
 
 // No two of the jobs draw the same value within their counts.
@@ -84,27 +99,15 @@ pub fn find(factored: Factored, jobs: [Usage]) -> List<Finding?> {
   findings
 }
 
-// This is the first draw within the job's count that's shared, or none if there isn't one.
-pub spec fn is_first_overlap(jobs: [Usage], own: Int, overlap: Shared?) -> Bool {
-  if not (0 <= own < jobs.size) { return false }
-  count = jobs[own].draws.value()
-  match overlap {
-    none => every draw in 1..=count { not is_shared(jobs, own, draw) }
-    some(shared) => 1 <= shared.draw.value() <= count
-      and every draw in 1..shared.draw.value() { not is_shared(jobs, own, draw) }
-      and is_true(jobs, own, shared)
-  }
-}
-
 // The first value that this job shares.
 pub data Overlap { job: Int, shared: Shared }
 
 // Each job that shares a value is listed once, in order, with its first overlap.
 pub spec fn are_overlaps_of(jobs: [Usage], listed: [Overlap]) -> Bool {
-  every overlap in listed { is_first_overlap(jobs, overlap.job, overlap.shared) }
+  every overlap in listed { is_overlap_in_count(jobs, overlap.job, overlap.shared) }
     and every later in 1..listed.size { listed[later - 1].job < listed[later].job }
     and every own in 0..jobs.size {
-      is_first_overlap(jobs, own, none) or any overlap in listed { overlap.job == own }
+      is_overlap_in_count(jobs, own, none) or any overlap in listed { overlap.job == own }
     }
 }
 
@@ -121,11 +124,11 @@ pub fn among(factored: Factored, jobs: [Usage]) -> List<Overlap> {
   var listed = List<Overlap>()
   for job, found in find(factored, jobs) {
     invariant every overlap in listed {
-      overlap.job < job and is_first_overlap(jobs, overlap.job, overlap.shared)
+      overlap.job < job and is_overlap_in_count(jobs, overlap.job, overlap.shared)
     }
 
     invariant every own in 0..job {
-      is_first_overlap(jobs, own, none) or any overlap in listed { overlap.job == own }
+      is_overlap_in_count(jobs, own, none) or any overlap in listed { overlap.job == own }
     }
 
     finding = found else panic("each job can be checked")
@@ -135,8 +138,9 @@ pub fn among(factored: Factored, jobs: [Usage]) -> List<Overlap> {
   listed
 }
 
+// `first` may come after the job's count, where it only limits the safe draws.
 fn finding_for(jobs: [Usage], own: Int, first: Shared?) -> Finding {
-  proved require is_first(jobs, own, first)
+  proved require 0 <= own < jobs.size, is_first_overlap(jobs, own, fresh(jobs[own]), first)
   claim is_exact(jobs, own, result)
 
   proof shares_nothing_later(jobs, own)

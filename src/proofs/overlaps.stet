@@ -108,14 +108,6 @@ spec fn miss_nothing(spans: [Span], firsts: [Shared?], done: Int) -> Bool {
   }
 }
 
-spec fn is_first(jobs: [Usage], own: Int, first: Shared?) -> Bool {
-  if not (0 <= own < jobs.size) { return false }
-  shared = first else return every draw in 1..=fresh(jobs[own]) { not is_shared(jobs, own, draw) }
-  1 <= shared.draw.value() <= fresh(jobs[own])
-    and is_true(jobs, own, shared)
-    and every draw in 1..shared.draw.value() { not is_shared(jobs, own, draw) }
-}
-
 // The first draw that has this one's value.
 spec fn first_draw_like(job: Usage, draw: Int) -> Int {
   entry = job.cycle.lead_in_draws() + 1
@@ -255,19 +247,7 @@ proof fn sharing_is_found(
   }
 }
 
-spec fn is_real(jobs: [Usage], own: Int, shared: Shared) -> Bool {
-  0 <= own < jobs.size
-    and 0 <= shared.other < jobs.size
-    and shared.other != own
-    and 1 <= shared.draw.value() <= fresh(jobs[own])
-    and 1
-      <= shared.other_draw.value()
-      <= min(jobs[shared.other].draws.value(), fresh(jobs[shared.other]))
-    and jobs[shared.other].cycle.draw(shared.other_draw.value())
-      == jobs[own].cycle.draw(shared.draw.value())
-}
-
-proof fn meeting_is_real(
+proof fn meeting_has_one_value(
   generator: Generator,
   jobs: [Usage],
   located: [Place?],
@@ -280,7 +260,8 @@ proof fn meeting_is_real(
   require 0 <= index < spans.size, 0 <= other_index < spans.size
   require meets(spans[index], spans[other_index]),
     is_meeting(shared, spans[index], spans[other_index])
-  claim is_real(jobs, spans[index].job, shared)
+  claim is_same_value(jobs, spans[index].job, shared)
+  claim 1 <= shared.draw.value() <= fresh(jobs[spans[index].job])
 
   own = spans[index].job
   if located[own] is some(place) {
@@ -308,7 +289,7 @@ proof fn first_is_exact(
   require are_placed(generator, jobs, located), are_spans_of(jobs, located, spans, jobs.size)
   require firsts.size == jobs.size, are_from(spans, firsts), miss_nothing(spans, firsts, spans.size)
   require 0 <= own < jobs.size
-  claim located[own] is none or is_first(jobs, own, firsts[own])
+  claim located[own] is none or is_first_overlap(jobs, own, fresh(jobs[own]), firsts[own])
 
   if located[own] is not none {
     prove every draw in 1..=fresh(jobs[own]) {
@@ -329,16 +310,17 @@ proof fn first_is_exact(
       prove every index, span in spans {
         every other_index, other in spans {
           if meets(span, other) and is_meeting(shared, span, other) {
-            is_real(jobs, span.job, shared)
+            is_same_value(jobs, span.job, shared)
+              and 1 <= shared.draw.value() <= fresh(jobs[span.job])
           }
         }
       } by {
         if meets(span, other) and is_meeting(shared, span, other) {
-          meeting_is_real(generator, jobs, located, spans, index, other_index, shared)
+          meeting_has_one_value(generator, jobs, located, spans, index, other_index, shared)
         }
       }
 
-      prove is_real(jobs, own, shared)
+      prove is_same_value(jobs, own, shared) and 1 <= shared.draw.value() <= fresh(jobs[own])
     }
   }
 }
