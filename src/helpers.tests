@@ -8,6 +8,9 @@ import ./whole
 
 pub fn number(text: Str) -> Integer { numbers.parse(text) }
 
+// For a number that a test knows to fit an Int.
+pub fn small(number: Integer) -> Int { number.to_int() else panic("it's small") }
+
 pub fn written(multiplier: Str, increment: Str, modulus: Str) -> Generator {
   Generator.new(number(multiplier), number(increment), number(modulus))
 }

@@ -59,7 +59,7 @@ pub fn explain(refusal: Refusal, request: Request) -> Text {
 }
 
 fn why_spares_dont_fit(plan: Plan) -> Text {
-  owner = if plan.room.runs is none { "job 1" } else { "a kept job" }
+  owner = if plan.room.has_jobs_in_the_way() { "a kept job" } else { "job 1" }
   most = plan.most_spares()
   "spare {most.add_int(1)} would draw the same values as {owner}. "
     + "The most that --spare can be is {most}"
@@ -69,16 +69,15 @@ fn why_jobs_dont_fit(room: Room, request: Request) -> Text {
   proved require request.jobs >= 1
 
   (cycle, jobs, spares) = (room.cycle, request.jobs, request.spares)
-  if room.runs is none {
-    needed = request.draws.mul_int(jobs)
-    return "the request needs {with_commas(needed)} values, but the cycle from seed "
-      + "{cycle.seed} has only {with_commas(cycle.period)}. "
-      + (advice(room, jobs, spares) else "There are more jobs than values")
+  if room.has_jobs_in_the_way() {
+    return "kept jobs are in the way, and the request doesn't fit between them on the cycle "
+      + "from seed {cycle.seed}. "
+      + (advice(room, jobs, spares) else "There's no room for even one draw each")
   }
 
-  "kept jobs are in the way, and the request doesn't fit between them on the cycle "
-    + "from seed {cycle.seed}. "
-    + (advice(room, jobs, spares) else "There's no room for even one draw each")
+  "the request needs {with_commas(request.draws.mul_int(jobs))} values, but the cycle from seed "
+    + "{cycle.seed} has only {with_commas(cycle.period)}. "
+    + (advice(room, jobs, spares) else "There are more jobs than values")
 }
 
 // Says how many draws would fit, if any would.

@@ -1,12 +1,10 @@
 import ./cycles { Factored }
-import ./helpers { Dice, Toy, number, written }
+import ./helpers { Dice, Toy, number, small, written }
 
 fn relations_of(generator: Generator, seed: Integer) -> List<Relation> {
   var finder = Finder.new()
   finder.find(Factored.new(generator).cycle(seed))
 }
-
-fn small(number: Integer) -> Int { number.to_int() else panic("a toy's numbers are small") }
 
 // Every weighted sum of consecutive values that the sequence ever gives.
 fn sums(toy: Toy, coefficients: [Int]) -> Set<Int> {

@@ -12,17 +12,24 @@ import ./whole
 // Free values in a row, up to the one that the cycle's seed gives as its draw number `last`.
 pub data Run { last: Integer, length: Integer, last_value: Integer }
 
-pub type Room {
-  pub readonly cycle: Cycle,
-  pub readonly kept: List<Usage>,
+// The values of a cycle that no kept job draws.
+pub type Free =
+  | whole_cycle
+  // In the order that they're filled. There are none if kept jobs take everything.
+  | runs(List<Run>)
 
-  // These are in the order that they're filled. It's none if no kept job draws from the cycle.
-  pub readonly runs: List<Run>?,
-}
-  claim match @runs {
-    none => is_all_free(@cycle, @kept)
-    some(runs) => not is_all_free(@cycle, @kept) and are_free_runs(@cycle, @kept, runs)
+pub type Room { pub readonly cycle: Cycle, pub readonly kept: List<Usage>, pub readonly free: Free }
+  claim match @free {
+    :whole_cycle => is_all_free(@cycle, @kept)
+    :runs(runs) => not is_all_free(@cycle, @kept) and are_free_runs(@cycle, @kept, runs)
   }
+
+// A kept job is in the way if it draws from this cycle. One on another cycle isn't.
+pub fn Room.has_jobs_in_the_way(self) -> Bool {
+  claim result == not is_all_free(@cycle, @kept)
+
+  @free is not :whole_cycle
+}
 
 pub spec fn is_taken(cycle: Cycle, kept: [Usage], draw: Int) -> Bool {
   any job in kept { job.takes(cycle.draw(draw)) }
@@ -77,7 +84,7 @@ pub spec fn is_in_a_run(runs: [Run], period: Int, draw: Int) -> Bool {
 
 // There's room for this many separate stretches of this length.
 pub spec fn Room.fits(self, jobs: Int, length: Int) -> Bool {
-  runs = @runs else return jobs * length <= @cycle.period.value()
+  :runs(runs) = @free else return jobs * length <= @cycle.period.value()
   length <= 0 or jobs <= runs.sum(run => run.length.value().floor_div(length))
 }
 
@@ -91,7 +98,7 @@ pub fn Room.new(factored: Factored, cycle: Cycle, kept: [Usage]) -> Room {
   claim if fails Unchecked { job } { kept.has(job) and not places.is_within_limit(job.cycle) }
   claim if succeeds { result.cycle == cycle and result.kept == kept }
 
-  if kept.is_empty() { return Room { cycle, kept, runs: none } }
+  if kept.is_empty() { return Room { cycle, kept, free: :whole_cycle } }
   located = places.locate(factored, kept.map(job => job.cycle) + [cycle])
   var arcs = List<Arc>()
   for index, job in kept {
@@ -103,7 +110,7 @@ pub fn Room.new(factored: Factored, cycle: Cycle, kept: [Usage]) -> Room {
     if found is some(arc) { arcs.push(arc) }
   }
 
-  if arcs.is_empty() { return Room { cycle, kept, runs: none } }
+  if arcs.is_empty() { return Room { cycle, kept, free: :whole_cycle } }
   arcs.sort_with((left, right) => whole.is_less(left.start, right.start))
   var runs = runs_between(cycle, arcs)
   proof gaps_are_free(cycle, kept, arcs, runs)
@@ -113,7 +120,7 @@ pub fn Room.new(factored: Factored, cycle: Cycle, kept: [Usage]) -> Room {
     (right.length.compare(left.length), left.last_value.compare(right.last_value)) < (0, 0)
   })
 
-  Room { cycle, kept, runs }
+  Room { cycle, kept, free: :runs(runs) }
 }
 
 // A kept job draws what the cycle's seed gives as its draws in `start..end`. Arcs start in that
@@ -187,7 +194,7 @@ fn furthest_end(arcs: [Arc]) -> Integer {
 
 // How many of the cycle's values no kept job draws.
 pub fn Room.free_values(self) -> Integer {
-  runs = @runs else return @cycle.period
+  :runs(runs) = @free else return @cycle.period
   stretches_in(runs, whole.of(1))
 }
 
@@ -196,7 +203,7 @@ pub fn Room.share(self, jobs: Int) -> Integer {
   proved require jobs >= 1
   claim result.value() >= 0 and @fits(jobs, result.value()) and not @fits(jobs, result.value() + 1)
 
-  runs = @runs else return whole.quotient(@cycle.period, whole.of(jobs))
+  :runs(runs) = @free else return whole.quotient(@cycle.period, whole.of(jobs))
   var fits = whole.of(0), too_long = @cycle.period.add_int(1)
   while whole.is_less(fits.add_int(1), too_long) {
     invariant 0 <= fits.value() < too_long.value()

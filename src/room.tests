@@ -1,6 +1,7 @@
-import ./helpers { Dice, Toy, ToyJob, number, written }
+import ./helpers { Dice, Toy, ToyJob, number, small, written }
 
 // Runs round the cycle, and gives each free run's length and last value, in the order to fill them.
+// Returns none if no kept job draws from it.
 fn walked_runs(toy: Toy, kept: [ToyJob]) -> List<(Int, Int)>? {
   (lead_in, period) = toy.walk()
   taken = Set.of(kept.flat_map(job => job.drawn(toy)))
@@ -23,9 +24,12 @@ fn expect_as_walked(toy: Toy, kept: [ToyJob]) {
   factored = Factored.new(toy.real())
   room = Room.new(factored, factored.cycle(whole.of(toy.seed)), kept.map(job => job.real(factored)))
   walked = walked_runs(toy, kept)
-  expect room.runs.map(runs => runs.map(run => {
-    (run.length, toy.real().jump(whole.of(toy.seed), run.last))
-  })) == walked.map(runs => runs.map(((length, last)) => (whole.of(length), whole.of(last))))
+  expect room.has_jobs_in_the_way() == (walked is not none)
+  if room.free is :runs(runs) {
+    expect walked == runs.map(run => {
+      (small(run.length), small(toy.real().jump(whole.of(toy.seed), run.last)))
+    })
+  }
 
   lengths: List<Int> = if walked is some(runs) { runs.map(run => run.0) } else { [toy.walk().1] }
   expect room.free_values() == whole.of(lengths.sum())

@@ -57,7 +57,7 @@ fn lay_out(room: Room, jobs: Int, widest: Integer) -> List<Block> {
   proved require jobs >= 1, widest.value() >= 1, room.fits(jobs, widest.value())
   claim is_layout(room, jobs, widest.value(), result)
 
-  runs = room.runs else return [
+  :runs(runs) = room.free else return [
     Block { first_job: 0, end_job: jobs, edge: whole.of(room.cycle.lead_in), goes_back: false },
   ]
 
@@ -88,7 +88,7 @@ fn lay_out(room: Room, jobs: Int, widest: Integer) -> List<Block> {
 // values in step. One job can only be crowded by kept ones. For such a plan, this returns the most
 // draws that would avoid it.
 pub fn Plan.draws_to_avoid_crowding(self) -> Integer? {
-  has_company = @jobs >= 2 or @room.runs is not none
+  has_company = @jobs >= 2 or @room.has_jobs_in_the_way()
   if has_company and whole.is_less(@roomy_spacing, @draws) { @roomy_spacing } else { none }
 }
 
@@ -162,7 +162,11 @@ pub fn Plan.most_spares(self) -> Integer {
   claim result.value() == @spares_that_fit() and result.value() >= 0
 
   last = @blocks.size - 1
-  length = if @room.runs is some(runs) { runs[last].length } else { @room.cycle.period }
+  length = match @room.free {
+    :whole_cycle => @room.cycle.period
+    :runs(runs) => runs[last].length
+  }
+
   whole.quotient(length, @spacing).sub_int(@jobs - @blocks[last].first_job)
 }
 
@@ -223,10 +227,10 @@ pub proof fn spares_carry_on(plan: Plan, stretch: Int) {
 
   require stretch >= plan.jobs, plan.has(stretch)
 
-  claim if plan.room.runs is none {
-    cycle.generator.after(plan.seed_of(stretch - 1), spacing) == plan.seed_of(stretch)
-  } else {
+  claim if plan.room.has_jobs_in_the_way() {
     cycle.generator.after(plan.seed_of(stretch), spacing) == plan.seed_of(stretch - 1)
+  } else {
+    cycle.generator.after(plan.seed_of(stretch - 1), spacing) == plan.seed_of(stretch)
   }
 
   seed_in_block(plan, plan.blocks.size - 1, stretch - 1)
@@ -242,14 +246,14 @@ pub proof fn one_more_spare_overlaps(plan: Plan) {
   spec steps = steps_to(plan, plan.jobs + plan.spares_that_fit())
 
   claim any draw in 1..=plan.spacing.value() {
-    if plan.room.runs is none {
-      cycle.draw(steps + draw) == cycle.generator.after(plan.seed_of(0), 1)
-    } else {
+    if plan.room.has_jobs_in_the_way() {
       room.is_taken(cycle, plan.room.kept, steps + draw)
+    } else {
+      cycle.draw(steps + draw) == cycle.generator.after(plan.seed_of(0), 1)
     }
   }
 
-  if plan.room.runs is some(runs) {
+  if plan.room.free is :runs(runs) {
     // The stretch reaches back to the kept value that comes just before the run.
     prove 1 <= runs[plan.blocks.size - 1].before() - steps <= plan.spacing.value()
   } else {
@@ -265,7 +269,7 @@ pub proof fn crowding_is_exact(room: Room, jobs: Int, draws: Integer) {
   require jobs >= 1, draws.value() >= 1
   claim if plan(room, jobs, draws) is some(asked) {
     plan(room, jobs, whole.of(1)) is some(for_one)
-      and if (jobs >= 2 or room.runs is not none) and draws.value() > for_one.spacing.value() {
+      and if (jobs >= 2 or room.has_jobs_in_the_way()) and draws.value() > for_one.spacing.value() {
         asked.draws_to_avoid_crowding() == for_one.spacing
       } else {
         asked.draws_to_avoid_crowding() is none
@@ -276,7 +280,7 @@ pub proof fn crowding_is_exact(room: Room, jobs: Int, draws: Integer) {
 // Jobs that could have been crowded, but get no warning, have just the seeds that `--draws 1` would
 // get.
 pub proof fn unwarned_seeds_are_roomy(room: Room, jobs: Int, draws: Integer, job: Int) {
-  require jobs >= 2 or room.runs is not none, draws.value() >= 1, 0 <= job < jobs
+  require jobs >= 2 or room.has_jobs_in_the_way(), draws.value() >= 1, 0 <= job < jobs
   claim if plan(room, jobs, draws) is some(asked) and asked.draws_to_avoid_crowding() is none {
     plan(room, jobs, whole.of(1)) is some(for_one) and asked.seed_of(job) == for_one.seed_of(job)
   }

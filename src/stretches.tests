@@ -1,6 +1,6 @@
 import ./cycles { Factored }
 import ./generator { Generator }
-import ./helpers { Dice, Toy, ToyJob, number, written }
+import ./helpers { Dice, Toy, ToyJob, number, small, written }
 
 type Jobs = Int where 1 <= it <= 12
 
@@ -97,8 +97,6 @@ fn walked_spares(toy: Toy, kept: [ToyJob], seeds: [Int], safe: Int) -> List<Int>
     spares.push(values[at])
   }
 }
-
-fn small(number: Integer) -> Int { number.to_int() else panic("it's small") }
 
 fn expect_spares_as_walked(toy: Toy, jobs: Int, kept: [ToyJob]) {
   factored = Factored.new(toy.real())

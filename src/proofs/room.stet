@@ -237,7 +237,7 @@ pub proof fn Room.shorter_fits(self, jobs: Int, shorter: Int, longer: Int) {
   require jobs >= 1
   claim if shorter <= longer and @fits(jobs, longer) { @fits(jobs, shorter) }
 
-  if @runs is some(runs) and 1 <= shorter <= longer {
+  if @free is :runs(runs) and 1 <= shorter <= longer {
     prove every run in runs {
       run.length.value().floor_div(longer) <= run.length.value().floor_div(shorter)
     }

@@ -55,9 +55,9 @@ spec fn fill_runs(blocks: [Block], runs: [Run], spacing: Int) -> Bool {
 spec fn is_layout(room: Room, jobs: Int, spacing: Int, blocks: [Block]) -> Bool {
   are_in_order(blocks, jobs)
     and every block in blocks { block.first_job < jobs }
-    and match room.runs {
-      some(runs) => fill_runs(blocks, runs, spacing)
-      none => blocks.size == 1
+    and match room.free {
+      :runs(runs) => fill_runs(blocks, runs, spacing)
+      :whole_cycle => blocks.size == 1
         and blocks[0].edge.value() == room.cycle.lead_in
         and not blocks[0].goes_back
         and jobs * spacing <= room.cycle.period.value()
@@ -66,7 +66,7 @@ spec fn is_layout(room: Room, jobs: Int, spacing: Int, blocks: [Block]) -> Bool 
 
 // The length of the run that the last block is in. With no kept job in the way, that's the cycle.
 spec fn last_run_length(room: Room, blocks: [Block]) -> Int {
-  runs = room.runs else return room.cycle.period.value()
+  :runs(runs) = room.free else return room.cycle.period.value()
   run = runs.get(blocks.size - 1) else return 0
   run.length.value()
 }
@@ -79,9 +79,9 @@ proof fn seed_in_block(plan: Plan, index: Int, stretch: Int) {
 
   claim steps == plan.blocks[index].steps_to(stretch, plan.spacing.value())
     and steps >= cycle.lead_in
-  claim match plan.room.runs {
-    none => steps + plan.spacing.value() <= cycle.lead_in + cycle.period.value()
-    some(runs) => index < runs.size
+  claim match plan.room.free {
+    :whole_cycle => steps + plan.spacing.value() <= cycle.lead_in + cycle.period.value()
+    :runs(runs) => index < runs.size
       and runs[index].before() <= steps <= runs[index].last.value() - plan.spacing.value()
   }
 }
