@@ -7,13 +7,13 @@ import ./periods
 import ./primes
 import ./whole
 
-// The whole course of one seed's sequence.
+// One seed's sequence: any lead-in, and the cycle that it then goes round.
 pub type Cycle {
   pub readonly generator: Generator,
   pub readonly seed: Integer,
   pub readonly lead_in: Size,
   pub readonly period: Integer,
-  pub readonly period_primes: List<Integer>,
+  pub readonly period_primes: List<Integer>,  // The period's own factors.
 }
   // The period is the smallest true one, and the lead-in is counted separately.
   claim periods.is_exact(@generator, @seed.value(), @lead_in, @period.value())
@@ -60,24 +60,24 @@ pub fn Cycle.after_lead_in(self) -> Cycle {
 pub type Factored {
   pub readonly generator: Generator,
   pub readonly modulus_primes: List<Integer>,
-  period_primes: List<Integer>,  // Every seed's period divides their product.
+  candidate_primes: List<Integer>,  // Every seed's period divides their product.
 }
   // The modulus's factors are primes, and multiply to it.
   claim whole.are_prime(@modulus_primes)
   claim whole.product_of(@modulus_primes) == @generator.modulus.value()
-  claim whole.are_prime(@period_primes)
+  claim whole.are_prime(@candidate_primes)
 
 // Modulo a prime power p^e, every period divides p^e (p - 1).
 pub fn Factored.new(generator: Generator) -> Factored {
   claim result.generator == generator
 
   modulus_primes = primes.factor(generator.modulus)
-  var period_primes = modulus_primes
+  var candidate_primes = modulus_primes
   for prime in without_repeats(modulus_primes) {
-    period_primes.append(primes.factor(prime.sub_int(1)))
+    candidate_primes.append(primes.factor(prime.sub_int(1)))
   }
 
-  Factored { generator, modulus_primes, period_primes }
+  Factored { generator, modulus_primes, candidate_primes }
 }
 
 // A seed that's larger than the modulus gives the same outputs as its remainder, so it counts as
@@ -86,7 +86,7 @@ pub fn Factored.cycle(self, seed: Integer) -> Cycle {
   claim result.generator == @generator
   claim result.seed.value() == seed.value().floor_mod(@generator.modulus.value())
 
-  find(@generator, whole.remainder(seed, @generator.modulus), @period_primes)
+  find(@generator, whole.remainder(seed, @generator.modulus), @candidate_primes)
 }
 
 // The seed's period has to divide the product of `candidates`.

@@ -19,21 +19,21 @@ import ./whole
 pub data Place { landmark: Integer, position: Integer }
 
 // How many steps after the landmark this draw's value is. It has to be a draw on the cycle.
-pub spec fn Place.of_draw(self, course: Cycle, draw: Int) -> Int {
-  (@position.value() + draw - course.lead_in_draws() - 1).floor_mod(course.period.value())
+pub spec fn Place.of_draw(self, cycle: Cycle, draw: Int) -> Int {
+  (@position.value() + draw - cycle.lead_in_draws() - 1).floor_mod(cycle.period.value())
 }
 
-pub spec fn is_within_limit(course: Cycle) -> Bool {
-  every prime in course.period_primes { prime.value() <= 10_000_000_000_000 }
+pub spec fn is_within_limit(cycle: Cycle) -> Bool {
+  every prime in cycle.period_primes { prime.value() <= 10_000_000_000_000 }
 }
 
 // Each seed has a place if it's within the limit, and no cycle has two landmarks.
-pub spec fn are_located(generator: Generator, courses: [Cycle], located: [Place?]) -> Bool {
-  located.size == courses.size
-    and every index, course in courses {
-      course.generator == generator
-        and (located[index] is not none) == is_within_limit(course)
-        and if located[index] is some(place) { is_place(course, place) }
+pub spec fn are_located(generator: Generator, cycles: [Cycle], located: [Place?]) -> Bool {
+  located.size == cycles.size
+    and every index, cycle in cycles {
+      cycle.generator == generator
+        and (located[index] is not none) == is_within_limit(cycle)
+        and if located[index] is some(place) { is_place(cycle, place) }
     }
     and every first in located {
       every second in located {
@@ -52,48 +52,41 @@ pub spec fn are_located(generator: Generator, courses: [Cycle], located: [Place?
 // Two draws on cycles have the same value exactly when they're at the same place.
 pub proof fn places_are_exact(
   generator: Generator,
-  courses: [Cycle],
+  cycles: [Cycle],
   located: [Place?],
   own: Int,
   draw: Int,
   other: Int,
   other_draw: Int,
 ) {
-  require are_located(generator, courses, located),
-    0 <= own < courses.size,
-    0 <= other < courses.size
-  require draw > courses[own].lead_in_draws(), other_draw > courses[other].lead_in_draws()
+  require are_located(generator, cycles, located), 0 <= own < cycles.size, 0 <= other < cycles.size
+  require draw > cycles[own].lead_in_draws(), other_draw > cycles[other].lead_in_draws()
   claim if located[own] is some(place) {
-    (courses[own].draw(draw) == courses[other].draw(other_draw))
+    (cycles[own].draw(draw) == cycles[other].draw(other_draw))
       == (located[other] is some(other_place)
         and place.landmark == other_place.landmark
-        and place.of_draw(courses[own], draw) == other_place.of_draw(courses[other], other_draw))
+        and place.of_draw(cycles[own], draw) == other_place.of_draw(cycles[other], other_draw))
   }
 
   if located[own] is some(place) {
     if located[other] is some(other_place) {
-      compare_places(courses[own], place, draw, courses[other], other_place, other_draw)
-    } else if courses[own].draw(draw) == courses[other].draw(other_draw) {
-      shares_the_limit(courses[own], draw, courses[other], other_draw)
+      compare_places(cycles[own], place, draw, cycles[other], other_place, other_draw)
+    } else if cycles[own].draw(draw) == cycles[other].draw(other_draw) {
+      shares_the_limit(cycles[own], draw, cycles[other], other_draw)
     }
   }
 }
 
 // A landmark is on its cycle, which has no more values than the modulus.
-pub proof fn place_is_on_cycle(
-  generator: Generator,
-  courses: [Cycle],
-  located: [Place?],
-  own: Int,
-) {
-  require are_located(generator, courses, located), 0 <= own < courses.size
+pub proof fn place_is_on_cycle(generator: Generator, cycles: [Cycle], located: [Place?], own: Int) {
+  require are_located(generator, cycles, located), 0 <= own < cycles.size
   claim if located[own] is some(place) {
-    courses[own].period.value() <= generator.modulus.value()
-      and periods.is_exact(generator, place.landmark.value(), 0, courses[own].period.value())
+    cycles[own].period.value() <= generator.modulus.value()
+      and periods.is_exact(generator, place.landmark.value(), 0, cycles[own].period.value())
   }
 
   if located[own] is some(place) {
-    (landmark, period) = (place.landmark.value(), courses[own].period.value())
+    (landmark, period) = (place.landmark.value(), cycles[own].period.value())
     pigeonhole_in_range(
       range_list(0, period),
       steps => generator.after(landmark, steps),
@@ -104,22 +97,22 @@ pub proof fn place_is_on_cycle(
 }
 
 // Seeds with the same cycle have the same period, so either all of them can be located or none can.
-fn can_locate(course: Cycle) -> Bool {
-  claim result == is_within_limit(course)
+fn can_locate(cycle: Cycle) -> Bool {
+  claim result == is_within_limit(cycle)
 
-  course.period_primes.all(prime => not whole.is_less(whole.of(logarithms.max_prime), prime))
+  cycle.period_primes.all(prime => not whole.is_less(whole.of(logarithms.max_prime), prime))
 }
 
 // Gives each seed's place, or none if it can't be located.
-pub fn locate(factored: Factored, courses: [Cycle]) -> List<Place?> {
-  proved require every course in courses { course.generator == factored.generator }
-  claim are_located(factored.generator, courses, result)
+pub fn locate(factored: Factored, cycles: [Cycle]) -> List<Place?> {
+  proved require every cycle in cycles { cycle.generator == factored.generator }
+  claim are_located(factored.generator, cycles, result)
 
-  var walkers = courses.map(course => Walker.new(course))
+  var walkers = cycles.map(cycle => Walker.new(cycle))
   var leaders = Leaders.new(), weight = whole.of(1)
   for done, prime in factored.modulus_primes {
     invariant weight.value() == whole.product_of(factored.modulus_primes[..done])
-    invariant are_walkers_of(factored.generator, courses, walkers)
+    invariant are_walkers_of(factored.generator, cycles, walkers)
     invariant are_settled(factored.generator, walkers, weight.value())
 
     proof whole.prefix_divides(factored.modulus_primes, done + 1)
@@ -137,7 +130,7 @@ pub fn locate(factored: Factored, courses: [Cycle]) -> List<Place?> {
 
     proof all_settle(
       factored.generator,
-      courses,
+      cycles,
       before,
       walkers,
       weight.value(),
@@ -151,39 +144,39 @@ pub fn locate(factored: Factored, courses: [Cycle]) -> List<Place?> {
 }
 
 type Walker {
-  course: Cycle,
+  cycle: Cycle,
   value: Integer,
   walked: Integer,  // How far it is from the seed's first draw on the cycle.
   lap: Integer,     // The fewest steps that bring the settled digits back.
   leap: Generator,  // This takes a lap at once.
 }
   claim @walked.value() >= 0,
-    @value.value() == @course.draw(@course.lead_in_draws() + 1 + @walked.value())
-  claim @lap.value() >= 1, @course.generator.is_leap(@leap, @lap.value())
+    @value.value() == @cycle.draw(@cycle.lead_in_draws() + 1 + @walked.value())
+  claim @lap.value() >= 1, @cycle.generator.is_leap(@leap, @lap.value())
 
-fn Walker.new(course: Cycle) -> Walker? {
-  claim (result is not none) == is_within_limit(course)
-  claim if result is some(walker) { walker.course == course and walker.lap.value() == 1 }
+fn Walker.new(cycle: Cycle) -> Walker? {
+  claim (result is not none) == is_within_limit(cycle)
+  claim if result is some(walker) { walker.cycle == cycle and walker.lap.value() == 1 }
 
-  if not can_locate(course) { return none }
+  if not can_locate(cycle) { return none }
   Walker {
-    course,
-    value: course.generator.jump(course.seed, whole.of(course.lead_in_draws() + 1)),
+    cycle,
+    value: cycle.generator.jump(cycle.seed, whole.of(cycle.lead_in_draws() + 1)),
     walked: whole.of(0),
     lap: whole.of(1),
-    leap: course.generator,
+    leap: cycle.generator,
   }
 }
 
 // Moves on by whole laps, until the digit with this weight is the leader of those that it can be.
 fn Walker.settle_digit(edit self, weight: Integer, prime: Integer, edit leaders: Leaders) {
-  proved require is_digit_place(@course.generator, weight.value(), prime.value())
-  proved require is_lap(@course.generator, @value.value(), weight.value(), @lap.value())
-  claim @course == old @course and leaders.extends(old leaders)
+  proved require is_digit_place(@cycle.generator, weight.value(), prime.value())
+  proved require is_lap(@cycle.generator, @value.value(), weight.value(), @lap.value())
+  claim @cycle == old @cycle and leaders.extends(old leaders)
   claim has_settled(old self, self, weight.value(), prime.value(), leaders)
 
   digits = digit_generator(@leap, whole.remainder(@value, weight), weight, prime)
-  route = leaders.route(digits, digit_of(@value, weight, prime), @course.period_primes)
+  route = leaders.route(digits, digit_of(@value, weight, prime), @cycle.period_primes)
   proof follows_route(
     self,
     digits,
@@ -199,10 +192,10 @@ fn Walker.settle_digit(edit self, weight: Integer, prime: Integer, edit leaders:
 }
 
 fn Walker.place(self) -> Place {
-  claim result.landmark == @value and is_place(@course, result)
+  claim result.landmark == @value and is_place(@cycle, result)
 
-  proof landmark_leads_back(@course, @walked.value())
-  Place { landmark: @value, position: whole.remainder(@walked.neg(), @course.period) }
+  proof landmark_leads_back(@cycle, @walked.value())
+  Place { landmark: @value, position: whole.remainder(@walked.neg(), @cycle.period) }
 }
 
 fn digit_of(value: Integer, weight: Integer, prime: Integer) -> Integer {

@@ -1,9 +1,9 @@
 part of overlaps
 
-spec fn address_of(course: Cycle, place: Place, draw: Int) -> Int {
-  modulus = course.generator.modulus.value()
-  if draw <= course.lead_in_draws() { return -course.draw(draw) - 1 }
-  place.landmark.value() * modulus + place.of_draw(course, draw)
+spec fn address_of(cycle: Cycle, place: Place, draw: Int) -> Int {
+  modulus = cycle.generator.modulus.value()
+  if draw <= cycle.lead_in_draws() { return -cycle.draw(draw) - 1 }
+  place.landmark.value() * modulus + place.of_draw(cycle, draw)
 }
 
 spec fn Span.draw_of(self, address: Int) -> Int { @first_draw.value() + address - @start.value() }
@@ -159,13 +159,13 @@ proof fn parts_of_address(
   claim address_of(jobs[own].cycle, place, draw).floor_mod(generator.modulus.value())
     == place.of_draw(jobs[own].cycle, draw)
 
-  course = jobs[own].cycle
+  cycle = jobs[own].cycle
   places.place_is_on_cycle(generator, jobs.map(job => job.cycle), located, own)
   whole.division_is_unique(
-    address_of(course, place, draw),
+    address_of(cycle, place, draw),
     generator.modulus.value(),
     place.landmark.value(),
-    place.of_draw(course, draw),
+    place.of_draw(cycle, draw),
   )
 }
 
@@ -188,28 +188,28 @@ proof fn addresses_are_exact(
       and address_of(jobs[own].cycle, place, draw)
         == address_of(jobs[other].cycle, other_place, other_draw))
 
-  (courses, course, theirs) = (jobs.map(job => job.cycle), jobs[own].cycle, jobs[other].cycle)
-  prove courses[own] == course and courses[other] == theirs
+  (cycles, cycle, theirs) = (jobs.map(job => job.cycle), jobs[own].cycle, jobs[other].cycle)
+  prove cycles[own] == cycle and cycles[other] == theirs
 
   // Draws that are equal stay equal, and so reach the same cycle.
-  later = course.lead_in + theirs.lead_in
-  generator.steps_add(course.seed.value(), draw, later)
+  later = cycle.lead_in + theirs.lead_in
+  generator.steps_add(cycle.seed.value(), draw, later)
   generator.steps_add(theirs.seed.value(), other_draw, later)
-  places.places_are_exact(generator, courses, located, own, draw + later, other, other_draw + later)
+  places.places_are_exact(generator, cycles, located, own, draw + later, other, other_draw + later)
   if located[other] is some(other_place) {
     (is_early, is_other_early) =
-      (draw <= course.lead_in_draws(), other_draw <= theirs.lead_in_draws())
+      (draw <= cycle.lead_in_draws(), other_draw <= theirs.lead_in_draws())
     if not is_early { parts_of_address(generator, jobs, located, own, place, draw) }
     if not is_other_early {
       parts_of_address(generator, jobs, located, other, other_place, other_draw)
     }
 
     if not is_early and not is_other_early {
-      places.places_are_exact(generator, courses, located, own, draw, other, other_draw)
+      places.places_are_exact(generator, cycles, located, own, draw, other, other_draw)
     } else if not is_other_early {
-      course.lead_in_is_apart(draw, theirs, other_draw)
+      cycle.lead_in_is_apart(draw, theirs, other_draw)
     } else if not is_early {
-      theirs.lead_in_is_apart(other_draw, course, draw)
+      theirs.lead_in_is_apart(other_draw, cycle, draw)
     }
   }
 }

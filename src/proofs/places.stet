@@ -42,19 +42,19 @@ spec fn agree(generator: Generator, value: Int, other: Int, weight: Int) -> Bool
   }
 }
 
-spec fn is_place(course: Cycle, place: Place) -> Bool {
-  (generator, landmark) = (course.generator, place.landmark.value())
-  0 <= place.position.value() < course.period.value()
+spec fn is_place(cycle: Cycle, place: Place) -> Bool {
+  (generator, landmark) = (cycle.generator, place.landmark.value())
+  0 <= place.position.value() < cycle.period.value()
     and generator.holds(landmark)
-    and periods.is_exact(generator, landmark, 0, course.period.value())
-    and generator.after(landmark, place.position.value()) == course.draw(course.lead_in_draws() + 1)
+    and periods.is_exact(generator, landmark, 0, cycle.period.value())
+    and generator.after(landmark, place.position.value()) == cycle.draw(cycle.lead_in_draws() + 1)
 }
 
-spec fn are_walkers_of(generator: Generator, courses: [Cycle], walkers: [Walker?]) -> Bool {
-  walkers.size == courses.size and every index, course in courses {
-    course.generator == generator
-      and (walkers[index] is not none) == is_within_limit(course)
-      and if walkers[index] is some(walker) { walker.course == course }
+spec fn are_walkers_of(generator: Generator, cycles: [Cycle], walkers: [Walker?]) -> Bool {
+  walkers.size == cycles.size and every index, cycle in cycles {
+    cycle.generator == generator
+      and (walkers[index] is not none) == is_within_limit(cycle)
+      and if walkers[index] is some(walker) { walker.cycle == cycle }
   }
 }
 
@@ -74,7 +74,7 @@ spec fn are_settled(generator: Generator, walkers: [Walker?], weight: Int) -> Bo
 spec fn has_settled(was: Walker, now: Walker, weight: Int, prime: Int, leaders: Leaders) -> Bool {
   (before, value) = (was.value.value(), now.value.value())
   match_below(value, before, weight)
-    and is_lap(was.course.generator, value, weight * prime, now.lap.value())
+    and is_lap(was.cycle.generator, value, weight * prime, now.lap.value())
     and any digits: Generator {
       is_digit_generator(digits, was.leap, before.floor_mod(weight), weight, prime)
         and leaders.has(digits, digit_at(value, weight, prime))
@@ -184,7 +184,7 @@ spec fn can_stand_in(
   weight: Int,
   prime: Int,
 ) -> Bool {
-  generator = walker.course.generator
+  generator = walker.cycle.generator
   is_digit_place(generator, weight, prime)
     and is_lap(generator, walker.value.value(), weight, walker.lap.value())
     and generator.holds(value)
@@ -206,7 +206,7 @@ proof fn digits_after(
   prime: Int,
   steps: Int,
 ) {
-  spec reached = walker.course.generator.after(value, steps)
+  spec reached = walker.cycle.generator.after(value, steps)
   spec lap = walker.lap.value()
 
   require can_stand_in(walker, value, digits, weight, prime), steps >= 0
@@ -217,7 +217,7 @@ proof fn digits_after(
       == digits.after(digit_at(value, weight, prime), steps.floor_div(lap))
   }
 
-  (generator, own) = (walker.course.generator, walker.value.value())
+  (generator, own) = (walker.cycle.generator, walker.value.value())
   keep_matching(generator, value, own, weight, prime, steps)
   lap_at(generator, own, weight, lap, Position { steps })
   keep_matching(generator, value, own, weight, prime, lap)
@@ -236,9 +236,9 @@ proof fn longer_lap(
 ) {
   require can_stand_in(walker, value, digits, weight, prime)
   require periods.is_exact(digits, digit_at(value, weight, prime), 0, period)
-  claim is_lap(walker.course.generator, value, weight * prime, walker.lap.value() * period)
+  claim is_lap(walker.cycle.generator, value, weight * prime, walker.lap.value() * period)
 
-  (generator, lap) = (walker.course.generator, walker.lap.value())
+  (generator, lap) = (walker.cycle.generator, walker.lap.value())
   prove every position: Position {
     if position.steps >= 0 {
       match_below(generator.after(value, position.steps), value, weight * prime)
@@ -263,7 +263,7 @@ proof fn follows_route(
   laps: Int,
   period: Int,
 ) {
-  spec course = walker.course
+  spec cycle = walker.cycle
   spec start = walker.value.value()
   spec lap = walker.lap.value()
   spec reached = walker.leap.after(start, laps)
@@ -271,18 +271,18 @@ proof fn follows_route(
   require can_stand_in(walker, start, digits, weight, prime), laps >= 0
   require periods.is_exact(digits, digit_at(start, weight, prime), 0, period)
 
-  claim reached == course.draw(course.lead_in_draws() + 1 + walker.walked.value() + lap * laps)
+  claim reached == cycle.draw(cycle.lead_in_draws() + 1 + walker.walked.value() + lap * laps)
   claim match_below(reached, start, weight)
   claim digit_at(reached, weight, prime) == digits.after(digit_at(start, weight, prime), laps)
-  claim is_lap(course.generator, reached, weight * prime, lap * period)
-  claim every value in 0..course.generator.modulus.value() {
-    walker.leap.after(value, period) == course.generator.after(value, lap * period)
+  claim is_lap(cycle.generator, reached, weight * prime, lap * period)
+  claim every value in 0..cycle.generator.modulus.value() {
+    walker.leap.after(value, period) == cycle.generator.after(value, lap * period)
   }
 
-  leaps_multiply(course.generator, walker.leap, lap, start, laps)
-  course.generator.steps_add(
-    course.seed.value(),
-    course.lead_in_draws() + 1 + walker.walked.value(),
+  leaps_multiply(cycle.generator, walker.leap, lap, start, laps)
+  cycle.generator.steps_add(
+    cycle.seed.value(),
+    cycle.lead_in_draws() + 1 + walker.walked.value(),
     lap * laps,
   )
   whole.division_is_unique(lap * laps, lap, laps, 0)
@@ -300,7 +300,7 @@ proof fn same_generator(
   weight: Int,
   prime: Int,
 ) {
-  require walker.course.generator == other.course.generator
+  require walker.cycle.generator == other.cycle.generator
   require can_stand_in(walker, walker.value.value(), digits, weight, prime)
   require can_stand_in(other, walker.value.value(), other_digits, weight, prime)
   claim digits == other_digits
@@ -333,8 +333,8 @@ spec fn has_moved(
   prime: Int,
   leaders: Leaders,
 ) -> Bool {
-  was.course.generator == generator
-    and now.course.generator == generator
+  was.cycle.generator == generator
+    and now.cycle.generator == generator
     and is_lap(generator, was.value.value(), weight, was.lap.value())
     and has_settled(was, now, weight, prime, leaders)
 }
@@ -405,7 +405,7 @@ proof fn pair_settles(
 
 proof fn all_settle(
   generator: Generator,
-  courses: [Cycle],
+  cycles: [Cycle],
   before: [Walker?],
   walkers: [Walker?],
   weight: Int,
@@ -413,7 +413,7 @@ proof fn all_settle(
   leaders: Leaders,
 ) {
   require is_digit_place(generator, weight, prime), are_settled(generator, before, weight)
-  require are_walkers_of(generator, courses, before), are_walkers_of(generator, courses, walkers)
+  require are_walkers_of(generator, cycles, before), are_walkers_of(generator, cycles, walkers)
   require every index in 0..walkers.size {
     if before[index] is some(was) and walkers[index] is some(now) {
       has_settled(was, now, weight, prime, leaders)
@@ -451,87 +451,86 @@ proof fn all_settle(
   }
 }
 
-proof fn landmark_leads_back(course: Cycle, walked: Int) {
-  spec entry = course.lead_in_draws() + 1
-  spec period = course.period.value()
+proof fn landmark_leads_back(cycle: Cycle, walked: Int) {
+  spec entry = cycle.lead_in_draws() + 1
+  spec period = cycle.period.value()
 
   require walked >= 0
 
-  claim periods.is_exact(course.generator, course.draw(entry + walked), 0, period)
-  claim course.generator.after(course.draw(entry + walked), (-walked).floor_mod(period))
-    == course.draw(entry)
+  claim periods.is_exact(cycle.generator, cycle.draw(entry + walked), 0, period)
+  claim cycle.generator.after(cycle.draw(entry + walked), (-walked).floor_mod(period))
+    == cycle.draw(entry)
 
-  periods.exact_from(course.generator, course.seed.value(), course.lead_in, period, entry + walked)
-  course.generator.steps_add(course.seed.value(), entry + walked, (-walked).floor_mod(period))
+  periods.exact_from(cycle.generator, cycle.seed.value(), cycle.lead_in, period, entry + walked)
+  cycle.generator.steps_add(cycle.seed.value(), entry + walked, (-walked).floor_mod(period))
   whole.reduce_factor(1, -walked, walked, period)
-  course.draws_match(entry, entry + walked + (-walked).floor_mod(period))
+  cycle.draws_match(entry, entry + walked + (-walked).floor_mod(period))
 }
 
-proof fn draw_from_landmark(course: Cycle, place: Place, draw: Int) {
-  require is_place(course, place), draw > course.lead_in_draws()
-  claim course.draw(draw)
-    == course.generator.after(place.landmark.value(), place.of_draw(course, draw))
+proof fn draw_from_landmark(cycle: Cycle, place: Place, draw: Int) {
+  require is_place(cycle, place), draw > cycle.lead_in_draws()
+  claim cycle.draw(draw)
+    == cycle.generator.after(place.landmark.value(), place.of_draw(cycle, draw))
 
   (generator, landmark, entry) =
-    (course.generator, place.landmark.value(), course.lead_in_draws() + 1)
-  generator.steps_add(course.seed.value(), entry, draw - entry)
+    (cycle.generator, place.landmark.value(), cycle.lead_in_draws() + 1)
+  generator.steps_add(cycle.seed.value(), entry, draw - entry)
   generator.steps_add(landmark, place.position.value(), draw - entry)
   periods.is_in_first_lap(
     generator,
     landmark,
     0,
-    course.period.value(),
+    cycle.period.value(),
     place.position.value() + draw - entry,
   )
 }
 
 proof fn compare_places(
-  course: Cycle,
+  cycle: Cycle,
   place: Place,
   draw: Int,
   other: Cycle,
   other_place: Place,
   other_draw: Int,
 ) {
-  spec generator = course.generator
+  spec generator = cycle.generator
   spec landmark = place.landmark.value()
   spec other_landmark = other_place.landmark.value()
 
-  require is_place(course, place), is_place(other, other_place), other.generator == generator
-  require draw > course.lead_in_draws(), other_draw > other.lead_in_draws()
+  require is_place(cycle, place), is_place(other, other_place), other.generator == generator
+  require draw > cycle.lead_in_draws(), other_draw > other.lead_in_draws()
   require agree(generator, landmark, other_landmark, generator.modulus.value())
 
-  claim (course.draw(draw) == other.draw(other_draw))
+  claim (cycle.draw(draw) == other.draw(other_draw))
     == (place.landmark == other_place.landmark
-      and place.of_draw(course, draw) == other_place.of_draw(other, other_draw))
+      and place.of_draw(cycle, draw) == other_place.of_draw(other, other_draw))
 
-  (at, other_at) = (place.of_draw(course, draw), other_place.of_draw(other, other_draw))
-  draw_from_landmark(course, place, draw)
+  (at, other_at) = (place.of_draw(cycle, draw), other_place.of_draw(other, other_draw))
+  draw_from_landmark(cycle, place, draw)
   draw_from_landmark(other, other_place, other_draw)
   place.landmark.equals_by_value(other_place.landmark)
-  if course.draw(draw) == other.draw(other_draw) {
+  if cycle.draw(draw) == other.draw(other_draw) {
     rest = other.period.value() - other_at
     generator.steps_add(landmark, at, rest)
     generator.steps_add(other_landmark, other_at, rest)
     position = Position { steps: at + rest }
     prove generator.after(landmark, position.steps) == other_landmark
     prove landmark == other_landmark
-    periods.period_is_unique(generator, landmark, course.period.value(), other.period.value())
+    periods.period_is_unique(generator, landmark, cycle.period.value(), other.period.value())
   }
 }
 
-proof fn shares_the_limit(course: Cycle, draw: Int, other: Cycle, other_draw: Int) {
-  require course.generator == other.generator, is_within_limit(course)
-  require draw >= course.lead_in,
+proof fn shares_the_limit(cycle: Cycle, draw: Int, other: Cycle, other_draw: Int) {
+  require cycle.generator == other.generator, is_within_limit(cycle)
+  require draw >= cycle.lead_in,
     other_draw >= other.lead_in,
-    course.draw(draw) == other.draw(other_draw)
+    cycle.draw(draw) == other.draw(other_draw)
   claim is_within_limit(other)
 
-  (generator, period, other_period) =
-    (course.generator, course.period.value(), other.period.value())
-  periods.exact_from(generator, course.seed.value(), course.lead_in, period, draw)
+  (generator, period, other_period) = (cycle.generator, cycle.period.value(), other.period.value())
+  periods.exact_from(generator, cycle.seed.value(), cycle.lead_in, period, draw)
   periods.exact_from(generator, other.seed.value(), other.lead_in, other_period, other_draw)
   prove every index, prime in other.period_primes { prime.value() <= 10_000_000_000_000 } by {
-    whole.is_among_factors(other.period_primes, course.period_primes, index)
+    whole.is_among_factors(other.period_primes, cycle.period_primes, index)
   }
 }

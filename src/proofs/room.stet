@@ -83,14 +83,14 @@ proof fn draws_meet(
       and (draw - arc.start.value()).floor_mod(cycle.period.value())
         == (own_draw - kept[index].cycle.lead_in_draws() - 1).floor_mod(cycle.period.value()))
 
-  (courses, own) = (kept.map(job => job.cycle) + [cycle], kept[index].cycle)
+  (cycles, own) = (kept.map(job => job.cycle) + [cycle], kept[index].cycle)
   if own_draw <= own.lead_in_draws() {
     own.lead_in_is_apart(own_draw, cycle, draw)
   } else {
-    places.places_are_exact(cycle.generator, courses, located, index, own_draw, kept.size, draw)
+    places.places_are_exact(cycle.generator, cycles, located, index, own_draw, kept.size, draw)
     if located[kept.size] is some(origin) and origin.landmark == place.landmark {
-      places.place_is_on_cycle(cycle.generator, courses, located, index)
-      places.place_is_on_cycle(cycle.generator, courses, located, kept.size)
+      places.place_is_on_cycle(cycle.generator, cycles, located, index)
+      places.place_is_on_cycle(cycle.generator, cycles, located, kept.size)
       same_offset(
         origin.position.value(),
         place.position.value(),
