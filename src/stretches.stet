@@ -161,6 +161,7 @@ fn Plan.stride(self, block: Block) -> Generator {
 pub fn Plan.most_spares(self) -> Integer {
   claim result.value() == @spares_that_fit() and result.value() >= 0
 
+  proof spares_are_never_negative(self)
   last = @blocks.size - 1
   length = match @room.free {
     :whole_cycle => @room.cycle.period
@@ -183,10 +184,13 @@ pub spec fn Plan.spares_that_fit(self) -> Int {
 }
 
 // The stretch is a job's, or that of a spare that fits.
-pub spec fn Plan.has(self, stretch: Int) -> Bool {
-  claim if 0 <= stretch < @jobs { result }
+pub spec fn Plan.has(self, stretch: Int) -> Bool { 0 <= stretch < @jobs + @spares_that_fit() }
 
-  0 <= stretch < @jobs + @spares_that_fit()
+pub proof fn every_job_has_a_stretch(plan: Plan, job: Int) {
+  require 0 <= job < plan.jobs
+  claim plan.has(job)
+
+  spares_are_never_negative(plan)
 }
 
 pub spec fn Plan.seed_of(self, stretch: Int) -> Int { @room.cycle.draw(steps_to(self, stretch)) }

@@ -71,6 +71,17 @@ spec fn last_run_length(room: Room, blocks: [Block]) -> Int {
   run.length.value()
 }
 
+// The last block's own jobs fit in its run.
+proof fn spares_are_never_negative(plan: Plan) {
+  claim plan.spares_that_fit() >= 0
+
+  if plan.blocks.last() is some(block) {
+    prove block.end_job == plan.jobs
+    prove (plan.jobs - block.first_job) * plan.spacing.value()
+      <= last_run_length(plan.room, plan.blocks)
+  }
+}
+
 proof fn seed_in_block(plan: Plan, index: Int, stretch: Int) {
   spec steps = steps_to(plan, stretch)
   spec cycle = plan.room.cycle
@@ -83,6 +94,16 @@ proof fn seed_in_block(plan: Plan, index: Int, stretch: Int) {
     :whole_cycle => steps + plan.spacing.value() <= cycle.lead_in + cycle.period.value()
     :runs(runs) => index < runs.size
       and runs[index].before() <= steps <= runs[index].last.value() - plan.spacing.value()
+  }
+
+  prove block_of(plan, stretch) == index
+
+  // The block's stretches, up to the end of this one, fit in its run.
+  filled = (stretch - plan.blocks[index].first_job + 1) * plan.spacing.value()
+  if index == plan.blocks.size - 1 {
+    prove filled <= last_run_length(plan.room, plan.blocks)
+  } else {
+    prove plan.room.free is :runs(runs) and filled <= runs[index].length.value()
   }
 }
 
