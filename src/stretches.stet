@@ -237,7 +237,6 @@ pub proof fn spares_carry_on(plan: Plan, stretch: Int) {
     cycle.generator.after(plan.seed_of(stretch - 1), spacing) == plan.seed_of(stretch)
   }
 
-  seed_in_block(plan, plan.blocks.size - 1, stretch - 1)
   seed_in_block(plan, plan.blocks.size - 1, stretch)
   cycle.generator.steps_add(cycle.seed.value(), steps_to(plan, stretch - 1), spacing)
   cycle.generator.steps_add(cycle.seed.value(), steps_to(plan, stretch), spacing)
