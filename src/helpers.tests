@@ -4,6 +4,7 @@ import ./cycles { Factored }
 import ./generator { Generator }
 import ./jobs { Usage }
 import ./numbers
+import ./room { Room }
 import ./whole
 
 pub fn number(text: Str) -> Integer { numbers.parse(text) }
@@ -76,4 +77,15 @@ pub fn ToyJob.real(self, factored: Factored) -> Usage {
 
 pub fn ToyJob.drawn(self, toy: Toy) -> List<Int> {
   Toy { ..toy, seed: @seed }.run(@draws + 1).split_off(1)
+}
+
+// The first `count` jobs, each cut down to at most `draws`, so that they leave some room.
+pub fn short_jobs(jobs: [ToyJob], count: Size, draws: Int) -> List<ToyJob> {
+  jobs.first_items(count).map(job => ToyJob { ..job, draws: job.draws % draws + 1 })
+}
+
+// The real room that these jobs leave on the cycle of the toy's seed.
+pub fn room_around(toy: Toy, kept: [ToyJob]) -> Room {
+  factored = Factored.new(toy.real())
+  Room.new(factored, factored.cycle(whole.of(toy.seed)), kept.map(job => job.real(factored)))
 }

@@ -1,4 +1,5 @@
 import random
+import ./helpers { small }
 
 // The vectors h for which h[0] + h[1] * factors[0] + h[2] * factors[1] + ... is a multiple of the
 // modulus.
@@ -24,9 +25,7 @@ fn has_shorter(modulus: Int, factors: [Int], limit: Int, sum: Int = 0, used: Int
 }
 
 fn expect_shortest(modulus: Int, factors: [Int]) {
-  found = congruence_lattice(modulus, factors)
-    .shortest()
-    .map(entry => entry.to_int() else panic("it's small"))
+  found = congruence_lattice(modulus, factors).shortest().map(small)
   all_factors = [1] + factors
   var sum = 0
   for index, entry in found { sum += entry * all_factors[index] }

@@ -1,4 +1,4 @@
-import ./helpers { Dice, Toy, all_toys, number, written }
+import ./helpers { Dice, Toy, all_toys, number, small, written }
 
 fn places_of(factored: Factored, seeds: [Integer]) -> List<Place> {
   locate(factored, seeds.map(seed => factored.cycle(seed)))
@@ -12,7 +12,7 @@ fn expect_as_walked(toy: Toy, seeds: [Int]) {
     start = Toy { ..toy, seed: seeds[index] }
     (lead_in, period) = start.walk()
     on_cycle = start.run(max(lead_in, 1) + period).split_off(max(lead_in, 1))
-    position = place.position.to_int() else panic("it's small")
+    position = small(place.position)
     expect 0 <= position < period
     expect whole.of(on_cycle[(period - position) % period]) == place.landmark
     expect landmarks.get_or_insert(on_cycle.min() else 0, place.landmark) == place.landmark

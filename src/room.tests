@@ -1,4 +1,4 @@
-import ./helpers { Dice, Toy, ToyJob, number, small, written }
+import ./helpers { Dice, Toy, ToyJob, number, room_around, short_jobs, small, written }
 
 // Runs round the cycle, and gives each free run's length and last value, in the order to fill them.
 // Returns none if no kept job draws from it.
@@ -21,8 +21,7 @@ fn walked_runs(toy: Toy, kept: [ToyJob]) -> List<(Int, Int)>? {
 }
 
 fn expect_as_walked(toy: Toy, kept: [ToyJob]) {
-  factored = Factored.new(toy.real())
-  room = Room.new(factored, factored.cycle(whole.of(toy.seed)), kept.map(job => job.real(factored)))
+  room = room_around(toy, kept)
   walked = walked_runs(toy, kept)
   expect room.has_jobs_in_the_way() == (walked is not none)
   if room.free is :runs(runs) {
@@ -46,7 +45,7 @@ test "agrees with a walk" (dice: Dice, kept: List<ToyJob>) { expect_as_walked(di
 test "agrees with a walk, around short jobs" (seed: u8, kept: List<ToyJob>) {
   (multiplier, increment, modulus) = each((6, 1, 400), (10, 3, 112), (5, 1, 32), (3, 0, 91))
   toy = Toy { multiplier, increment, modulus, seed: Int(seed) % modulus }
-  expect_as_walked(toy, kept.first_items(8).map(job => ToyJob { ..job, draws: job.draws % 6 + 1 }))
+  expect_as_walked(toy, short_jobs(kept, count: 8, draws: 6))
 }
 
 // Here every seed but 0 has a period that's a prime of 19 digits.

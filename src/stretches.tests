@@ -1,24 +1,25 @@
 import ./cycles { Factored }
 import ./generator { Generator }
-import ./helpers { Dice, Toy, ToyJob, number, small, written }
+import ./helpers { Dice, Toy, ToyJob, number, room_around, short_jobs, small, written }
 
 type Jobs = Int where 1 <= it <= 12
 
-fn empty_room(generator: Generator, seed: Int) -> Room {
+// The whole cycle of seed 0.
+fn empty_room(generator: Generator) -> Room {
   factored = Factored.new(generator)
-  Room.new(factored, factored.cycle(whole.of(seed)), [])
+  Room.new(factored, factored.cycle(whole.of(0)), [])
 }
 
 test "a request is granted if it fits, and then no value is drawn twice" (dice: Dice, jobs: Jobs) {
   toy = dice.toy()
-  room = empty_room(toy.real(), toy.seed)
+  room = room_around(toy, [])
   most = toy.walk().1 / jobs
   expect plan(room, jobs, whole.of(most + 1)) is none
   for draws in [1, most / 2, most - 1, most].filter(draws => 1 <= draws <= most) {
     granted = plan(room, jobs, whole.of(draws)) else panic("it fits")
     var drawn = Set<Int>(), drawn_with_seeds = Set<Int>()
     for seed in granted.seeds(0, jobs) {
-      values = Toy { ..toy, seed: seed.to_int() else panic("it's small") }.run(draws + 1)
+      values = Toy { ..toy, seed: small(seed) }.run(draws + 1)
       drawn.extend(values[1..])
       drawn_with_seeds.extend(values[..draws])  // Some jobs use the seed as their first draw.
     }
@@ -29,24 +30,25 @@ test "a request is granted if it fits, and then no value is drawn twice" (dice: 
 }
 
 test "jobs don't draw the same low bits in step" {
-  room = empty_room(written("69069", "1", "2^32"), 0)
+  room = empty_room(written("69069", "1", "2^32"))
   seeds = (plan(room, 4, number("1000")) else panic("it fits")).seeds(0, 4)
   expect Set.of(seeds.map(seed => whole.remainder(seed, number("4")))).size == 4
 }
 
 test "however few draws are asked for, a job gets 0.618 of an equal share" {
   period = each(2..=210)
-  room = empty_room(written("1", "1", "{period}"), 0)
+  room = empty_room(written("1", "1", "{period}"))
   for jobs in 1..=period {
     granted = plan(room, jobs, whole.of(1)) else panic("it fits")
     expect not whole.is_less(granted.spacing, whole.of(period / jobs * 618 / 1000))
   }
 }
 
-// This searches from the draws that were asked for, as every plan did before crowding was reported.
+// A plan only searches from the draws that were asked for if they're more than the spacing for one
+// draw. This checks that shortcut, by always searching from there.
 test "a request that isn't crowded loses nothing by taking the spacing for one draw" {
   period = each(2..=210)
-  room = empty_room(written("1", "1", "{period}"), 0)
+  room = empty_room(written("1", "1", "{period}"))
   for jobs in 1..=period {
     share = period / jobs
     for draws in 1..=share {
@@ -62,19 +64,17 @@ test "within their safe draws, new jobs avoid kept ones and each other" (
   kept: List<ToyJob>,
 ) {
   toy = dice.toy()
-  factored = Factored.new(toy.real())
-  short = kept.first_items(8).map(job => ToyJob { ..job, draws: job.draws % 9 + 1 })
-  room =
-    Room.new(factored, factored.cycle(whole.of(toy.seed)), short.map(job => job.real(factored)))
+  short = short_jobs(kept, count: 8, draws: 9)
+  room = room_around(toy, short)
   taken = Set.of(short.flat_map(job => job.drawn(toy)))
-  most = room.share(jobs).to_int() else panic("it's small")
+  most = small(room.share(jobs))
   expect plan(room, jobs, whole.of(most + 1)) is none
   for asked in [1, most].filter(draws => 1 <= draws <= most) {
     granted = plan(room, jobs, whole.of(asked)) else panic("it fits")
-    draws = granted.spacing.to_int() else panic("it's small")
-    drawn = Set.of(granted.seeds(0, jobs).flat_map(seed => {
-      ToyJob { seed: seed.to_int() else panic("it's small"), draws }.drawn(toy)
-    }))
+    draws = small(granted.spacing)
+    drawn = Set.of(
+      granted.seeds(0, jobs).flat_map(seed => ToyJob { seed: small(seed), draws }.drawn(toy))
+    )
 
     expect draws >= asked and drawn.size == jobs * draws and not drawn.has_any(taken)
     expect granted.seeds(0, jobs / 2) + granted.seeds(jobs / 2, jobs) == granted.seeds(0, jobs)
@@ -99,10 +99,8 @@ fn walked_spares(toy: Toy, kept: [ToyJob], seeds: [Int], safe: Int) -> List<Int>
 }
 
 fn expect_spares_as_walked(toy: Toy, jobs: Int, kept: [ToyJob]) {
-  factored = Factored.new(toy.real())
-  short = kept.first_items(4).map(job => ToyJob { ..job, draws: job.draws % 9 + 1 })
-  room =
-    Room.new(factored, factored.cycle(whole.of(toy.seed)), short.map(job => job.real(factored)))
+  short = short_jobs(kept, count: 4, draws: 9)
+  room = room_around(toy, short)
   most = small(room.share(jobs))
   for asked in [1, most * 3 / 4, most].filter(draws => 1 <= draws <= most) {
     granted = plan(room, jobs, whole.of(asked)) else panic("it fits")
@@ -131,7 +129,7 @@ test "spares agree with a walk, around kept jobs" (seed: u8, jobs: Jobs, kept: L
 }
 
 test "jobs and spares may number 2^63 or more between them" {
-  room = empty_room(written("1", "1", "2^128"), 0)
+  room = empty_room(written("1", "1", "2^128"))
   granted = plan(room, Int.max_value(), number("1")) else panic("it fits")
   second_spare = i128(Int.max_value()) + 1
   expect granted.seeds(second_spare, second_spare + 1) == [granted.spacing.mul(number("2^63"))]
