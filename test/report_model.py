@@ -4,27 +4,10 @@
 The model is written from README.md. It runs through each sequence, and uses no number theory.
 """
 import math
-import os
 import random
 import re
-import subprocess
 
-
-def run(generator, seed, count):
-    a, c, m = generator
-    values = [seed % m]
-    while len(values) < count:
-        values.append((a * values[-1] + c) % m)
-    return values
-
-
-def course(values):
-    """Returns the lead-in and the period. Each value has to decide the next."""
-    seen = {}
-    for position, value in enumerate(values):
-        if value in seen:
-            return seen[value], position - seen[value]
-        seen[value] = position
+from common import audit, lead_in_and_period, random_generator, read_weights, sequence, walk
 
 
 def exponents(number):
@@ -55,7 +38,7 @@ def check_overview(lines, generator, periods):
 
 
 def cycle_row(name, seed, values, modulus, longest, draws):
-    lead_in, period = course(values)
+    lead_in, period = lead_in_and_period(values)
     fresh = len(set(values[1:]))
     warnings = []
     if period < longest:
@@ -86,8 +69,8 @@ def digit_rows(values, modulus, bases):
         for count in [1, 2, 3, 4, 8, 16]:
             if modulus % base**count != 0:
                 break
-            lead_in, period = course([value % base**count for value in values])
-            if period < course(values)[1]:
+            lead_in, period = lead_in_and_period([value % base**count for value in values])
+            if period < lead_in_and_period(values)[1]:
                 unit = {2: "bit{}", 10: "decimal digit{}"}.get(base, f"digit{{}} in base {base}")
                 name = f"{count} {unit.format('s' if count > 1 else '')}"
                 rows.append(f"{name} {lead_in} {period:,}" + (" STUCK" if period == 1 else ""))
@@ -155,16 +138,14 @@ def check_planes(lines, values, modulus, scale):
     relations = []
     for size, line in enumerate(lines[1:8], 2):
         relation, remainder = re.search(r"\.\d{3} (?:POOR )?(.*) = (\d+)$", line).groups()
-        weights = [0] * size
-        for sign, weight, offset in re.findall(r"(-?) ?(\d*) ?x\[n\+?(\d*)\]", relation):
-            weights[int(offset or 0)] = int(sign + (weight or "1"))
+        weights = read_weights(relation, size)
         assert any(weight % modulus for weight in weights)
         assert set(remainders(weights, values, modulus)) == {int(remainder)}
         assert not shorter_relations(weights, values, modulus)
         assert line == f"{measures(weights, values, modulus, scale)} {relation} = {remainder}"
         relations.append(weights)
 
-    check_wider_gaps(lines[8:], relations, values[course(values)[0]:], modulus, scale)
+    check_wider_gaps(lines[8:], relations, values[lead_in_and_period(values)[0]:], modulus, scale)
 
 
 def check_wider_gaps(lines, relations, on_cycle, modulus, scale):
@@ -196,21 +177,23 @@ def by_job(lines):
 
 def check_report(generator, seeds, draws, own_counts=()):
     """The last jobs get the counts of their own."""
-    a, c, m = generator
+    m = generator[2]
     jobs = {f"task{index}": seed for index, seed in enumerate(seeds)}
-    words = ["report", "-a", a, "-c", c, "-m", m, "-n", draws]
+    words = ["report", "-n", draws]
     own = dict(zip(reversed(jobs), own_counts))
     counts = {name: own.get(name, draws) for name in jobs}
     words += [f"{name}={jobs[name]}" + (f":{own[name]}" if name in own else "") for name in jobs]
-    report = subprocess.check_output([os.environ["PROGRAM"], *map(str, words)], text=True)
+    outcome = audit(generator, *words)
+    assert outcome.returncode == 0, outcome
+    report = outcome.stdout
     try:
         overview, cycles, overlaps, digits, planes = [
             squeezed(section.splitlines()) for section in report.split("\n\n")
         ]
-        periods = [course(run(generator, seed, m + 1))[1] for seed in range(m)]
+        periods = [walk(generator, seed)[1] for seed in range(m)]
         check_overview(overview, generator, periods)
 
-        values = {name: run(generator, seed, 2 * m + 8) for name, seed in jobs.items()}
+        values = {name: sequence(generator, seed, 2 * m + 8) for name, seed in jobs.items()}
         assert cycles == ["CYCLES", "job seed lead-in period"] + [
             cycle_row(name, jobs[name], values[name], m, max(periods), counts[name])
             for name in jobs
@@ -226,23 +209,23 @@ def check_report(generator, seeds, draws, own_counts=()):
             check_digits(by_job(digits[1:])[name], values[name], m)
             check_planes(by_job(planes[1:])[name], values[name], m, merit_scale(generator))
     except AssertionError:
-        print(*words, "\n" + report)
+        print(*outcome.args[1:], "\n" + report)
         raise
 
 
 rng = random.Random(2)
 for _ in range(300):
     m = rng.choice([rng.randrange(2, 30), rng.randrange(2, 400), 135, 200, 256, 360])
-    generator = (rng.randrange(m), rng.choice([0, rng.randrange(m)]), m)
+    generator = random_generator(rng, m)
     # The seeds are unsorted, may be equal, and may be above the modulus.
     seeds = [rng.choice([0, rng.randrange(m), rng.randrange(3 * m)]) for _ in range(3)]
-    fresh = len(set(run(generator, seeds[0], m + 1)[1:]))
+    fresh = len(set(sequence(generator, seeds[0], m + 1)[1:]))
     check_report(generator, seeds, fresh + rng.randrange(2))
 
 # Short counts leave gaps between the jobs, and some jobs never leave their lead-ins.
 for _ in range(40):
     m = rng.choice([rng.randrange(2, 200), 64, 91, 144, 200])
-    generator = (rng.randrange(m), rng.choice([0, rng.randrange(m)]), m)
+    generator = random_generator(rng, m)
     seeds = [rng.randrange(m) for _ in range(6)]
     counts = [rng.randint(1, rng.choice([3, 10, 30])) for _ in range(rng.randrange(7))]
     check_report(generator, seeds, rng.randint(1, 4), counts)

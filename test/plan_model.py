@@ -1,75 +1,56 @@
 #!/usr/bin/env python3
-"""Checks what the built program prints, by running the generators that it describes."""
+"""Checks the plans that `space` prints, and its refusals, against a plain model.
+
+The model is written from README.md and NOTES.md. It runs through each sequence.
+"""
 import itertools
 import math
-import os
 import random
 import re
-import subprocess
+
+from common import audit, random_generator, sequence, walk
 
 
-def audit(generator, *arguments):
-    a, c, m = generator
-    words = [*arguments, "-a", a, "-c", c, "-m", m]
-    return subprocess.run([os.environ["PROGRAM"], *map(str, words)], capture_output=True, text=True)
+def drawn_by(generator, seed, count):
+    """A seed isn't a draw."""
+    return sequence(generator, seed, count + 1)[1:]
 
 
-def values(generator, seed, count):
-    a, c, m = generator
-    found = [seed]
-    while len(found) < count:
-        found.append((a * found[-1] + c) % m)
-    return found
-
-
-def walk(generator, seed):
-    """Returns the lead-in and the period."""
-    seen = {}
-    for position, value in enumerate(values(generator, seed, generator[2] + 1)):
-        if value in seen:
-            return seen[value], position - seen[value]
-        seen[value] = position
-
-
-def check_relations(report, generator, seed, count):
-    sequence = values(generator, seed, count + 8)
-    rows = re.findall(r"^ +(\d) +([\d,]+) +1/\S+ +\S+ +(?:POOR)? *(.*) = (\d+)$", report, re.M)
-    assert [int(row[0]) for row in rows] == list(range(2, 9)), report
-    for _, planes, left, remainder in rows:
-        terms = [
-            (int(sign + (size or "1")), int(offset or 0))
-            for sign, size, offset in re.findall(r"(-?) ?(\d*) ?x\[n\+?(\d*)\]", left)
-        ]
-        sums = {sum(weight * sequence[n + offset] for weight, offset in terms) for n in range(count)}
-        assert terms and {total % generator[2] for total in sums} == {int(remainder)}, report
-        assert len(sums) <= int(planes.replace(",", "")), report
-
-
-def spacing_within(share, period, draws):
-    """The rule in NOTES.md."""
+def spacing(share, period, draws):
+    """The safe draws, where `share` is the most that each job could have."""
     start = max(draws, int(share * (math.sqrt(5) - 1) / 2))
     return next((gap for gap in range(start, share + 1) if math.gcd(gap, period) == 1), start)
 
 
-def spacing(period, jobs, draws):
-    return spacing_within(period // jobs, period, draws)
+def crowded_lines(asked, uncrowded):
+    """`uncrowded` is the most draws that get no warning."""
+    warning = "CROWDED: the jobs may draw related values in step. To avoid it, keep --draws to"
+    return [f"{warning} {uncrowded}"] if asked > uncrowded else []
 
 
-def is_crowded(period, jobs, draws):
-    return jobs >= 2 and draws > spacing(period, jobs, 1)
+def check_refusal(refusal, reason, share, uncrowded, if_nothing_fits):
+    advice = f"The most that --draws can be is {share}" if share else if_nothing_fits
+    if share > uncrowded:
+        advice += f", or {uncrowded} without crowding"
+    assert (refusal.returncode, refusal.stdout) == (1, ""), refusal
+    assert re.search(rf"refused: {reason}\. {re.escape(advice)}\n\Z", refusal.stderr), refusal
+
+
+def safe_draws(plan):
+    return int(re.search(r"safe for each job: (.*)", plan)[1].replace(",", ""))
 
 
 def check_spares(generator, request, plan, taken=frozenset()):
-    """Places spares as the ticket says, until one would share a value with anything before it."""
-    safe = int(re.search(r"safe for each job: (.*)", plan)[1].replace(",", ""))
+    """Steps on or back from the last job's seed, until a spare would share a value."""
+    safe = safe_draws(plan)
     seeds = [int(seed) for seed in re.findall(r"^ *\d+  (\d+)$", plan, re.M)]
-    cycle = values(generator, seeds[-1], walk(generator, seeds[-1])[1])
+    cycle = sequence(generator, seeds[-1], walk(generator, seeds[-1])[1])
     step, owner = (safe, "job 1") if taken.isdisjoint(cycle) else (-safe, "a kept job")
-    drawn = {value for seed in seeds for value in values(generator, seed, safe + 1)[1:]} | taken
+    drawn = {value for seed in seeds for value in drawn_by(generator, seed, safe)} | taken
     rows = []
     while True:
         seed = cycle[(len(rows) + 1) * step % len(cycle)]
-        stretch = values(generator, seed, safe + 1)[1:]
+        stretch = drawn_by(generator, seed, safe)
         if not drawn.isdisjoint(stretch):
             break
         drawn.update(stretch)
@@ -83,37 +64,37 @@ def check_spares(generator, request, plan, taken=frozenset()):
     assert refusal.stderr.endswith(f"{owner}. The most that --spare can be is {len(rows)}\n"), refusal
 
 
-def check_stretches(generator, seed, jobs, period):
+def check_whole_cycle(generator, seed, jobs, period):
     """With no seed, the period is the longest that any seed has."""
     request = ["space", "-j", jobs] + ([] if seed is None else ["-s", seed])
-    draws = period // jobs
-    refusal = audit(generator, *request, "-n", draws + 1)
-    assert (refusal.returncode, refusal.stdout) == (1, ""), refusal
-    advice = f"The most that --draws can be is {draws}" if draws else "more jobs than values"
-    roomy = spacing(period, jobs, 1)
-    if is_crowded(period, jobs, draws):
-        advice += f", or {roomy} without crowding"
-    assert f"needs {jobs * (draws + 1):,} values" in refusal.stderr, refusal
-    assert f"has only {period:,}. " in refusal.stderr, refusal
-    assert refusal.stderr.endswith(advice + "\n"), refusal
-    for asked in {draws, draws // 3, roomy, roomy + 1} & set(range(1, draws + 1)):
+    share = period // jobs
+    roomy = spacing(share, period, 1)
+    uncrowded = roomy if jobs >= 2 else share
+    needs = f"the request needs {jobs * (share + 1):,} values"
+    check_refusal(
+        audit(generator, *request, "-n", share + 1),
+        rf"{needs}, but the cycle from seed \d+ has only {period:,}",
+        share,
+        uncrowded,
+        "There are more jobs than values",
+    )
+    for asked in {share, share // 3, roomy, roomy + 1} & set(range(1, share + 1)):
         granted = audit(generator, *request, "-n", asked)
         assert (granted.returncode, granted.stderr) == (0, ""), granted
         plan = granted.stdout
         named = int(re.search(rf"^Cycle: {period:,}, from seed (\d+)$", plan, re.M)[1])
         assert seed in (None, named) and walk(generator, named)[1] == period, plan
         assert f"asked for each job: {asked:,}\n" in plan, plan
-        safe = int(re.search(r"safe for each job: (.*)", plan)[1].replace(",", ""))
-        assert safe == spacing(period, jobs, asked), plan
-        warning = "CROWDED: the jobs may draw related values in step. To avoid it, keep --draws to"
-        warnings = [f"{warning} {roomy}"] if is_crowded(period, jobs, asked) else []
+        safe = safe_draws(plan)
+        assert safe == spacing(share, period, asked), plan
+        warnings = crowded_lines(asked, uncrowded)
         heading, seeds = plan.split("\n\n")
         assert heading.splitlines()[4:] == warnings, plan
         if jobs >= 2 and not warnings:
             assert seeds == audit(generator, *request, "-n", 1).stdout.split("\n\n")[1], plan
         rows = re.findall(r"^ *(\d+)  (\d+)$", plan, re.M)
         assert safe >= asked and [int(job) for job, _ in rows] == list(range(1, jobs + 1)), plan
-        drawn = {value for _, start in rows for value in values(generator, int(start), safe + 1)[1:]}
+        drawn = {value for _, start in rows for value in drawn_by(generator, int(start), safe)}
         assert len(drawn) == jobs * safe, plan
         check_spares(generator, [*request, "-n", asked], plan)
 
@@ -132,7 +113,7 @@ def free_runs(cycle, taken):
 
 def kept_overlap_lines(generator, kept):
     """Each job's first shared draw, with the earliest-listed other job that draws the value."""
-    drawn = [values(generator, start, count + 1)[1:] for start, count in kept]
+    drawn = [drawn_by(generator, start, count) for start, count in kept]
     lines = []
     for own, own_values in enumerate(drawn):
         shared = (
@@ -146,10 +127,10 @@ def kept_overlap_lines(generator, kept):
     return lines
 
 
-def check_kept(generator, seed, jobs, kept):
+def check_around_kept(generator, seed, jobs, kept):
     lead_in, period = walk(generator, seed)
-    cycle = values(generator, seed, lead_in + period)[lead_in:]
-    taken = {value for start, count in kept for value in values(generator, start, count + 1)[1:]}
+    cycle = sequence(generator, seed, lead_in + period)[lead_in:]
+    taken = {value for start, count in kept for value in drawn_by(generator, start, count)}
     free = f"Free of kept jobs: {len(set(cycle) - taken):,}"
     request = ["space", "-j", jobs, "-s", seed]
     operands = [f"{start}:{count}" for start, count in kept]
@@ -167,29 +148,30 @@ def check_kept(generator, seed, jobs, kept):
     runs = free_runs(cycle, taken)
     lengths = [len(run) - 1 for run in runs]
     share = max((w for w in range(1, period) if sum(n // w for n in lengths) >= jobs), default=0)
-    roomy = spacing_within(share, period, 1)
-    advice = f"can be is {share}" + (f", or {roomy} without crowding" if share > roomy else "")
-    refusal = audit(generator, *request, "-n", share + 1, *operands)
-    assert (refusal.returncode, refusal.stdout) == (1, ""), refusal
-    assert "kept jobs are in the way" in refusal.stderr, refusal
-    assert (advice + "\n" if share else "no room") in refusal.stderr, refusal
+    roomy = spacing(share, period, 1)
+    check_refusal(
+        audit(generator, *request, "-n", share + 1, *operands),
+        f"kept jobs are in the way, .* from seed {seed}",
+        share,
+        roomy,
+        "There's no room for even one draw each",
+    )
     for asked in {1, roomy, roomy + 1, share} & set(range(1, share + 1)):
-        safe = spacing_within(share, period, asked)
+        safe = spacing(share, period, asked)
         seeds = [run[-1 - (k + 1) * safe] for run in runs for k in range((len(run) - 1) // share)]
-        warning = "CROWDED: the jobs may draw related values in step. To avoid it, keep --draws to"
         granted = audit(generator, *request, "-n", asked, *operands)
         assert granted.returncode == 0 and granted.stdout.splitlines()[1:] == [
             f"Cycle: {period:,}, from seed {seed}",
             free,
             f"Draws asked for each job: {asked:,}",
             f"Draws that are safe for each job: {safe:,}",
-            *([f"{warning} {roomy}"] if asked > roomy else []),
+            *crowded_lines(asked, roomy),
             *overlap_lines,
             "",
             "job  seed",
             *[f"{job:3}  {start}" for job, start in enumerate(seeds[:jobs], 1)],
         ], granted
-        drawn = {value for start in seeds[:jobs] for value in values(generator, start, safe + 1)[1:]}
+        drawn = {value for start in seeds[:jobs] for value in drawn_by(generator, start, safe)}
         assert len(drawn - taken) == jobs * safe, granted
         check_spares(generator, [*request, "-n", asked, *operands], granted.stdout, taken)
 
@@ -197,35 +179,25 @@ def check_kept(generator, seed, jobs, kept):
 rng = random.Random(1)
 for _ in range(300):
     m = rng.choice([rng.randrange(2, 30), rng.randrange(2, 5000), 2**12, 10**4, 2**3 * 3**4 * 7])
-    generator = (rng.randrange(m), rng.choice([0, rng.randrange(m)]), m)
+    generator = random_generator(rng, m)
     seed = rng.randrange(m)
-    lead_in, period = walk(generator, seed)
-    report = audit(generator, "report", seed).stdout
-    assert re.search(rf"^job 1 +{seed} +{lead_in} +{period:,}( |$)", report, re.M), report
-    check_relations(report, generator, seed, lead_in + period)
-    check_stretches(generator, seed, rng.randrange(1, 9), period)
+    check_whole_cycle(generator, seed, rng.randrange(1, 9), walk(generator, seed)[1])
 
 for _ in range(200):
     m = rng.choice([rng.randrange(2, 200), 64, 180])
-    generator = (rng.randrange(m), rng.choice([0, rng.randrange(m)]), m)
+    generator = random_generator(rng, m)
     longest = max(walk(generator, seed)[1] for seed in range(m))
-    check_stretches(generator, None, rng.randrange(1, 5), longest)
-
-# These are too long to run through, so only their first outputs are tried.
-for m in [2**31 - 1, 2**48, 10**20, 2**64 - 59, 2**128]:
-    generator = (rng.randrange(m), rng.randrange(m), m)
-    seed = rng.randrange(m)
-    check_relations(audit(generator, "report", seed).stdout, generator, seed, 1000)
+    check_whole_cycle(generator, None, rng.randrange(1, 5), longest)
 
 # A plan that's printed in several pieces.
-check_stretches((69069, 1, 2**16), 0, 10_000, 2**16)
+check_whole_cycle((69069, 1, 2**16), 0, 10_000, 2**16)
 
 for _ in range(500):
     m = rng.choice([rng.randrange(2, 60), rng.randrange(2, 2000), 2**8, 400, 7 * 13 * 19])
-    generator = (rng.randrange(m), rng.choice([0, rng.randrange(m)]), m)
+    generator = random_generator(rng, m)
     seed = rng.randrange(m)
     # Most of the kept jobs are on the chosen seed's own sequence.
-    starts = values(generator, seed, m) * 2 + list(range(m))
+    starts = sequence(generator, seed, m) * 2 + list(range(m))
     longest = rng.choice([1, 5, walk(generator, seed)[1] // 3 + 1, m])
     kept = [(rng.choice(starts), rng.randint(1, longest)) for _ in range(rng.randint(1, 6))]
-    check_kept(generator, seed, rng.randint(1, 9), kept)
+    check_around_kept(generator, seed, rng.randint(1, 9), kept)
