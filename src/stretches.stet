@@ -131,13 +131,13 @@ pub fn Plan.seeds(self, first: i128, end: i128) -> List<Integer> {
     stride = @stride(block)
     proof seed_in_block(self, index, from)
     var seed = generator.jump(cycle.seed, block.edge.add(@spacing.mul(block.offset(from))))
-    for stretch in from..to {
-      invariant seeds.size == stretch - first
-        and (stretch == to or seed.value() == @seed_of(stretch))
+    for done in 0..Int(to - from) {
+      invariant seeds.size == from + done - first
+      invariant from + done == to or seed.value() == @seed_of(from + done)
 
       seeds.push(seed)
       seed = stride.next(seed)
-      proof next_seed(self, index, stretch)
+      proof next_seed(self, index, from + done)
     }
   }
 
