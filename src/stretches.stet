@@ -186,6 +186,7 @@ pub spec fn Plan.spares_that_fit(self) -> Int {
 // The stretch is a job's, or that of a spare that fits.
 pub spec fn Plan.has(self, stretch: Int) -> Bool { 0 <= stretch < @jobs + @spares_that_fit() }
 
+// So the claims below cover every job, however few spares fit.
 pub proof fn every_job_has_a_stretch(plan: Plan, job: Int) {
   require 0 <= job < plan.jobs
   claim plan.has(job)
